@@ -1,0 +1,85 @@
+// The script as it's being edited: its lines, the caret, and every way to change them.
+import unicode
+import ./script { Line, Position }
+
+// There's always at least one line, and the caret is in one.
+pub type Document { pub readonly lines: List<Line>, pub readonly caret: Position }
+
+// The caret starts at the end, where the writing goes on.
+pub fn Document.new(take lines: List<Line>) -> Document {
+  if lines.is_empty() { lines.push(Line { text: "" }) }
+  caret = end_of(lines, lines.size - 1)
+  Document { lines, caret }
+}
+
+fn end_of(lines: [Line], line: Size) -> Position {
+  Position { line, offset: lines[line].text.size }
+}
+
+pub fn Document.end(self) -> Position { end_of(@lines, @lines.size - 1) }
+
+pub fn Document.move_to(edit self, place: Position) {
+  require place.line < @lines.size and @lines[place.line].text.is_boundary(place.offset)
+
+  @caret = place
+}
+
+// Returns the place one character before the caret, or none at the start of the script.
+pub fn Document.before_caret(self) -> Position? {
+  Position { line, offset } = @caret
+  if offset > 0 {
+    return Position { line, offset: unicode.grapheme_start(@lines[line].text, offset - 1) }
+  }
+
+  if line > 0 { end_of(@lines, line - 1) } else { none }
+}
+
+// Returns the place one character after the caret, or none at the end of the script.
+pub fn Document.after_caret(self) -> Position? {
+  Position { line, offset } = @caret
+  if unicode.graphemes(@lines[line].text[offset..]).first() is some(character) {
+    return Position { line, offset: offset + character.size }
+  }
+
+  if line + 1 < @lines.size { Position { line: line + 1, offset: 0 } } else { none }
+}
+
+// Types or pastes text at the caret. It may have line breaks.
+pub fn Document.insert(edit self, text: Str) {
+  Position { line, offset } = @caret
+  current = @lines[line]
+  var lines = script.split_lines(text).map(piece => Line { text: piece })
+  last = lines.size - 1
+  lines[0].text.insert(0, current.text[..offset])
+  caret = Position { line: line + last, offset: lines[last].text.size }
+  lines[last].text.add(current.text[offset..])
+  @replace_lines(line, line + 1, lines, caret)
+}
+
+pub fn Document.delete_backward(edit self) {
+  if @before_caret() is some(start) { @delete(start, @caret) }
+}
+
+pub fn Document.delete_forward(edit self) {
+  if @after_caret() is some(end) { @delete(@caret, end) }
+}
+
+fn Document.delete(edit self, start: Position, end: Position) {
+  text = @lines[start.line].text[..start.offset] + @lines[end.line].text[end.offset..]
+  @replace_lines(start.line, end.line + 1, [Line { text }], start)
+}
+
+// Every change to the text goes through here.
+fn Document.replace_lines(
+  edit self,
+  first: Size,
+  end: Size,
+  take lines: List<Line>,
+  caret: Position,
+) {
+  rest = @lines.split_off(end)
+  @lines.truncate(first)
+  @lines.append(lines)
+  @lines.append(rest)
+  @caret = caret
+}

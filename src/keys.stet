@@ -1,0 +1,25 @@
+// What each key does.
+import extra/tui { Event, Key, Mods }
+import ./app { Command }
+
+pub fn command_for(event: Event) -> Command? {
+  match event {
+    :key(:char(character), :plain) => :insert("{character}")
+    :key(key, mods) => shortcut(key, mods)
+    :paste(text) => :insert(text)
+    else => none
+  }
+}
+
+table shortcut(key: Key, mods: Mods) -> Command? {
+  :enter     | :plain => :insert("\n")
+  :char('j') | :ctrl  => :insert("\n")  // This is how a bare LF arrives.
+  :backspace | :plain => :delete_backward
+  :char('h') | :ctrl  => :delete_backward  // Some terminals send this for Backspace.
+  :delete    | :plain => :delete_forward
+  :left      | :plain => :move(:left)
+  :right     | :plain => :move(:right)
+  :home      | :ctrl  => :move(:script_start)
+  :end       | :ctrl  => :move(:script_end)
+  _          | _      => none
+}
