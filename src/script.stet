@@ -1,6 +1,29 @@
 // What a script is made of.
+import unicode
 
+// The types of line. The margins are the usual ones, in columns of a ten-pitch typewriter.
+pub table Kind | label: Str      | indent: Size | width: Size | is_upper_case: Bool {
+  heading      | "Scene heading" | 0            | 60          | true
+  action       | "Action"        | 0            | 60          | false
+  speaker      | "Speaker"       | 22           | 38          | true
+  direction    | "Direction"     | 16           | 25          | false
+  speech       | "Speech"        | 10           | 35          | false
+}
+
+// Whether this is one of the lines that go under a speaker's name.
+pub fn Kind.is_under_name(self) -> Bool { self is :direction | :speech }
+
+pub fn Kind.is_dialogue(self) -> Bool { self is :speaker | :direction | :speech }
+
+// A line as it was typed. It's a whole paragraph, and may take several rows on the page.
 pub data Line { text: Text }
+
+// A line whose type has been decided. A blank one has the type that plain words there would get.
+pub data Element { text: Text, kind: Kind }
+
+pub fn Element.is_blank(self) -> Bool { is_blank(@text) }
+
+pub fn is_blank(text: Str) -> Bool { unicode.trim(text).is_empty() }
 
 // A place in a script. `offset` counts bytes from the start of the line.
 pub data Position { line: Size, offset: Size }
@@ -13,3 +36,20 @@ pub fn split_lines(text: Str) -> List<Text> {
 
 expect split_lines("a\r\nb\rc\n") == ["a", "b", "c", ""]
 expect split_lines("") == [""]
+
+// Changes one character at a time, unlike `unicode.upper`, so that the text keeps its width.
+pub fn upper_case(text: Str) -> Text {
+  var upper = ""
+  for c in text.chars {
+    upper.push_char(if unicode.is_letter(c) { unicode.upper_char(c) } else { c })
+  }
+
+  upper
+}
+
+test "no character changes its width in upper case" {
+  for code in 0..0x20000 {
+    c = Char.of(u32(code)) else continue
+    expect unicode.display_width(upper_case("{c}")) == unicode.display_width("{c}")
+  }
+}

@@ -18,8 +18,13 @@ pub fn show(edit app: App) {
 }
 
 fn draw_script(edit frame: Frame, app: App) {
-  (lines, caret) = (app.document.lines, app.document.caret)
+  caret = app.document.caret
   top = max(caret.line + 1 - frame.rows, 0)
-  for y, line in lines[top..].first_items(frame.rows) { frame.put(0, y, line.text, Style {}) }
-  frame.cursor = (tui.display_width(lines[caret.line].text[..caret.offset]), caret.line - top)
+  for y, element in app.elements[top..].first_items(frame.rows) {
+    frame.put(element.kind.indent, y, element.text, Style {})
+  }
+
+  current = app.elements[caret.line]
+  frame.cursor =
+    (current.kind.indent + tui.display_width(current.text[..caret.offset]), caret.line - top)
 }

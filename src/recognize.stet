@@ -1,0 +1,60 @@
+// Decides each line's type from its wording and its neighbors.
+import ./script { Element, Kind, Line }
+import ./wording
+
+// `typing` is the line that the writer is in the middle of typing, if any. A name there, or just
+// above it, counts as a speaker even though its speech isn't written yet.
+pub fn elements(lines: [Line], typing: Size? = none) -> List<Element> {
+  var decided = List<Element>(), cast = Set<Text>()
+  for index, line in lines {
+    above = if decided.last() is some(last) and not last.is_blank() { last.kind } else { none }
+    kind = guess(lines, index, above, cast, typing)
+    if kind is :speaker {
+      cast.add(wording.standard_form(wording.bare_name(line.text)))
+    }
+
+    decided.push(Element { text: line.text, kind })
+  }
+
+  decided
+}
+
+// `above` is the type of the line directly above, unless that's blank. `cast` has the names that
+// have spoken so far.
+fn guess(lines: [Line], index: Size, above: Kind?, cast: Set<Text>, typing: Size?) -> Kind {
+  text = lines[index].text
+  is_in_dialogue = above is some(kind) and kind.is_dialogue()
+  awaits_speech = above is some(:speaker | :direction)
+
+  // "Ext. 204, please." is something to say.
+  if wording.after_opener(text) is not none
+      and (not awaits_speech or wording.is_in_capitals(text)) {
+    return :heading
+  }
+
+  if is_in_dialogue and wording.is_parenthesized(text) { return :direction }
+  if not awaits_speech and is_speaker(lines, index, cast, typing) { return :speaker }
+  if is_in_dialogue { :speech } else { :action }
+}
+
+fn is_speaker(lines: [Line], index: Size, cast: Set<Text>, typing: Size?) -> Bool {
+  text = lines[index].text
+  if not wording.has_name_shape(text) { return false }
+
+  name = wording.bare_name(text)
+  is_in_capitals = wording.is_in_capitals(name)
+  if not is_in_capitals and not cast.has(wording.standard_form(name)) { return false }
+  if lines.get(index + 1) is some(below) and could_be_said(below) { return true }
+  if typing == index + 1 { return script.is_blank(lines[index + 1].text) }
+
+  // Ordinary lines begin with "A", "Mara" and "INT" too, and shouldn't jump about as they're typed.
+  typing == index
+    and is_in_capitals
+    and name.char_count() > 1
+    and not wording.could_open_heading(name)
+}
+
+fn could_be_said(line: Line) -> Bool {
+  is_heading = wording.after_opener(line.text) is not none and wording.is_in_capitals(line.text)
+  not script.is_blank(line.text) and not is_heading
+}

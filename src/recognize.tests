@@ -1,0 +1,61 @@
+table letter(kind: Kind) -> Str {
+  :heading   => "H"
+  :action    => "A"
+  :speaker   => "N"
+  :direction => "D"
+  :speech    => "S"
+}
+
+// Returns a letter for each line's type, or a dot if it's blank. N is a speaker's name.
+fn letters(lines: [Line], typing: Size? = none) -> Text {
+  elements(lines, typing)
+    .map(each_line => if each_line.is_blank() { "." } else { letter(each_line.kind) })
+    .join("")
+}
+
+fn plain(text: Str) -> List<Line> { script.split_lines(text).map(piece => Line { text: piece }) }
+
+fn kinds(text: Str, typing: Size? = none) -> Text { letters(plain(text), typing) }
+
+test "a scene is recognized with or without blank lines" {
+  expect kinds("INT. BAR - DAY\n\nRain.\n\nMARA\n(low)\nGo.\nNow.\n\nHe goes.") == "H.A.NDSS.A"
+  expect kinds("INT. BAR - DAY\nRain.\nMARA\nGo.\nJON\nNo.\next. street") == "HANSNSH"
+}
+
+test "headings open with INT or EXT, in any case" {
+  expect kinds(each("INT. BAR", "ext bar", "I/E. CAR", "Int./Ext. car", "  EXT.BAR")) == "H"
+  expect kinds(each("Interior decorators arrive.", "EXTRA!", "INT")) == "A"
+}
+
+test "names may have titles, numbers, accents and extensions" {
+  name = each("DR. O'HARA", "COP #2", "ÉLODIE", "J.J.", "SAM JR.", "Q", "JON (on phone) (V.O.)")
+  expect kinds("{name}\nHello.") == "NS"
+}
+
+test "capitals alone don't make a speaker" {
+  text = each("BANG!", "CUT TO:", "FADE OUT.", "1984", "MARA (30) enters", "A".repeat(39))
+  expect kinds("{text}\nSmoke.") == "AA"
+  expect kinds("THE END") == "A"
+  expect kinds("LATER\n\nSmoke.") == "A.A"
+  expect kinds("BLACK\nINT. BAR") == "AH"
+}
+
+test "someone who has spoken is recognized in lower case" {
+  expect kinds("mara\nHi.\n\nMARA\nHi.\n\nmara\nHi.") == "AA.NS.NS"
+}
+
+test "what follows a name or a direction is said, however it looks" {
+  expect kinds("MARA\nNO\n(beat)\nJON\nWait.") == "NSDSS"
+  expect kinds("MARA\nExt. 204, please.") == "NS"
+}
+
+test "parentheses make a direction only in dialogue, and only around the whole line" {
+  expect kinds("(A note.)\n\nMARA\n(laughs) Fine.\n(still typ") == "A.NSD"
+}
+
+test "a name that's being typed doesn't wait for its speech" {
+  expect kinds("MARA", typing: 0) == "N"
+  expect kinds("MARA\n\nRain.", typing: 1) == "N.A"
+  expect kinds("BOOM\n\n", typing: 2) == "A.."
+  expect kinds("MARA\nHi.\n\n{each("A", "IN", "EXT", "Mara")}", typing: 3) == "NS.A"
+}

@@ -1,0 +1,74 @@
+// What the words of one line suggest, without looking at its neighbors.
+import unicode
+import ./script { Kind }
+
+// An opener comes before any that it begins with.
+const heading_openers: List<Text> = [
+  "INT./EXT", "EXT./INT", "INT/EXT", "EXT/INT", "I/E", "INT", "EXT",
+]
+
+const abbreviations: List<Text> = [
+  "capt", "col", "det", "dr", "gen", "jr", "lt", "mr", "mrs", "ms", "mt", "prof", "rev", "sgt",
+  "sr", "st", "vs",
+]
+
+// Returns what follows the INT. or EXT. of a scene heading, or none if the line has no such opener.
+pub fn after_opener(text: Str) -> Str? {
+  line = unicode.split_prefix_where(text, c => c.is_space()).1
+  for opener in heading_openers {
+    if line.first_bytes(opener.size).bytes.equals_no_case_ascii(opener)
+        and line.get(opener.size) is some('.' | ' ') {
+      return line[opener.size + 1..].trim_start()
+    }
+  }
+
+  none
+}
+
+// Whether more typing could turn this text into a heading's opener.
+pub fn could_open_heading(text: Str) -> Bool {
+  heading_openers.any(opener => opener.starts_with(text))
+}
+
+// Whether the line is in parentheses, or has opened them and is still being typed.
+pub fn is_parenthesized(text: Str) -> Bool {
+  line = unicode.trim(text)
+  line.starts_with("(") and (line.ends_with(")") or not line.contains(")"))
+}
+
+pub fn is_in_capitals(text: Str) -> Bool {
+  not text.chars.any(c => unicode.is_lower(c)) and text.chars.any(c => unicode.is_upper(c))
+}
+
+// Returns a speaker's line without its extensions, such as (V.O.) or (CONT'D).
+pub fn bare_name(text: Str) -> Str { unicode.trim(text.cut('(').0) }
+
+// Returns a name or a location in the one spelling by which it's compared and listed.
+pub fn standard_form(text: Str) -> Text {
+  script.upper_case(unicode.words(unicode.nfc(text)).join(" "))
+}
+
+// Whether the line could be a name and its extensions, in any case. A sentence can't, and nor can
+// a shout or a transition such as CUT TO:.
+pub fn has_name_shape(text: Str) -> Bool {
+  name = bare_name(text)
+  last_word = unicode.split_suffix_where(name, c => not c.is_space()).1
+  last = last_word.chars.last() else return false
+  if text.cut('(').1 is some(extension) and not is_parenthesized("({extension}") { return false }
+  if last is '!' | '?' | ':' | ';' | ',' | '-' | '—' | '…' | '"' | '”' { return false }
+  (last != '.' or is_abbreviation(last_word)) and unicode.display_width(name) <= Kind.speaker.width
+}
+
+// Whether a word's final period belongs to the word, as in Dr., J. or a.m.
+pub fn is_abbreviation(word: Str) -> Bool {
+  stem = word.strip_suffix(".") else return false
+  is_initials = stem.split('.').all(part => {
+    part.char_count() == 1 and part.chars.all(c => unicode.is_letter(c))
+  })
+
+  (is_initials and stem != "I") or abbreviations.has(stem.lower_ascii())
+}
+
+expect after_opener("  int./ext.  car - day") == "car - day"
+expect after_opener("Interesting.") is none
+expect standard_form(" Rene\u{301}e   Roy") == "RENÉE ROY"
