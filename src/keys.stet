@@ -19,6 +19,10 @@ table shortcut(key: Key, mods: Mods) -> Command? {
   :delete    | :plain => :delete_forward
   :left      | :plain => :move(:left)
   :right     | :plain => :move(:right)
+  :up        | :plain => :move(:up)
+  :down      | :plain => :move(:down)
+  :home      | :plain => :move(:row_start)
+  :end       | :plain => :move(:row_end)
   :home      | :ctrl  => :move(:script_start)
   :end       | :ctrl  => :move(:script_end)
   _          | _      => none

@@ -1,3 +1,5 @@
+import ./samples
+
 table letter(kind: Kind) -> Str {
   :heading   => "H"
   :action    => "A"
@@ -13,9 +15,7 @@ fn letters(lines: [Line], typing: Size? = none) -> Text {
     .join("")
 }
 
-fn plain(text: Str) -> List<Line> { script.split_lines(text).map(piece => Line { text: piece }) }
-
-fn kinds(text: Str, typing: Size? = none) -> Text { letters(plain(text), typing) }
+fn kinds(text: Str, typing: Size? = none) -> Text { letters(samples.lines(text), typing) }
 
 test "a scene is recognized with or without blank lines" {
   expect kinds("INT. BAR - DAY\n\nRain.\n\nMARA\n(low)\nGo.\nNow.\n\nHe goes.") == "H.A.NDSS.A"

@@ -1,6 +1,8 @@
 // What a script is made of.
 import unicode
 
+pub const page_width = 60
+
 // The types of line. The margins are the usual ones, in columns of a ten-pitch typewriter.
 pub table Kind | label: Str      | indent: Size | width: Size | is_upper_case: Bool {
   heading      | "Scene heading" | 0            | 60          | true

@@ -3,6 +3,8 @@ import extra/term_ui as ui
 import extra/tui { Frame, Style }
 import ./app { App }
 import ./keys
+import ./rows { Content }
+import ./script
 
 // This runs again after every key or timer, so it changes the state only inside a handler.
 pub fn show(edit app: App) {
@@ -17,14 +19,25 @@ pub fn show(edit app: App) {
   ui.key_help()
 }
 
+table style_of(content: Content) -> Style {
+  :text(:heading)   => Style { bold: true }
+  :text(:speaker)   => Style { color: :cyan }
+  :text(:direction) => Style { italic: true }
+  else              => Style {}
+}
+
+// As on a typewriter, the paper moves and the caret's row stays in the middle.
 fn draw_script(edit frame: Frame, app: App) {
-  caret = app.document.caret
-  top = max(caret.line + 1 - frame.rows, 0)
-  for y, element in app.elements[top..].first_items(frame.rows) {
-    frame.put(element.kind.indent, y, element.text, Style {})
+  layout = app.layout
+  caret_row = layout.find(app.document.caret)
+  caret_column = layout.column_of(app.document.caret)
+  top = max(caret_row - frame.rows / 2, 0)
+
+  // The page is centered, unless that would put the caret out of sight.
+  left = min(max((frame.columns - script.page_width) / 2, 0), frame.columns - 1 - caret_column)
+  for y, row in layout.rows[top..].first_items(frame.rows) {
+    frame.put(left, y, row.text(layout.elements), style_of(row.content))
   }
 
-  current = app.elements[caret.line]
-  frame.cursor =
-    (current.kind.indent + tui.display_width(current.text[..caret.offset]), caret.line - top)
+  frame.cursor = (left + caret_column, caret_row - top)
 }

@@ -1,10 +1,15 @@
 // A Session runs the view with no terminal.
 
+const up = "\x1b[A"
+const down = "\x1b[B"
 const left = "\x1b[D"
+const home = "\x1b[H"
+const end = "\x1b[F"
 
-// Returns the screen after these keys are typed into an empty script.
-fn screen_after(typed: Str) -> Frame {
-  var app = App([]), session = ui.Session.new((80, 24))
+// Returns the screen after these keys are typed into an empty script. At the usual width, the page
+// begins in column 0.
+fn screen_after(typed: Str, size: (Int, Int) = (61, 24)) -> Frame {
+  var app = App([]), session = ui.Session.new(size)
   session.send_keys(typed)
   session.render((edit provider) => with ui.View = edit provider { show(edit app) })
 }
@@ -18,4 +23,24 @@ test "a name is indented as it's typed, and Enter goes to the speech's margin" {
   expect screen_after("MARA").cursor == (26, 0)
   expect screen_after("MARA\r").cursor == (10, 1)
   expect screen_after("MARA\r(").cursor == (17, 1)
+}
+
+test "Up and Down keep their column across short rows and gaps" {
+  typed = "Rain falls on the empty street.\rMARA\rGo.\r\rRain falls on"
+  expect screen_after(typed + up.repeat(2)).cursor == (13, 3)
+  expect screen_after(typed + up.repeat(3)).cursor == (22, 2)
+  expect screen_after(typed + up.repeat(5)).cursor == (13, 0)
+  expect screen_after(typed + up.repeat(4) + down.repeat(5)).cursor == (13, 5)
+}
+
+test "Home and End stay in their row of a line that wraps" {
+  typed = "word ".repeat(14)
+  expect screen_after(typed + home).cursor == (0, 1)
+  expect screen_after(typed + up + end).cursor == (59, 0)
+}
+
+test "the page is centered, and scrolls to keep the caret in sight" {
+  expect screen_after("Go.", (80, 24)).cursor == (13, 0)
+  frame = screen_after("Rain.\r".repeat(30) + "A long line that goes off the edge", (20, 9))
+  expect frame.cursor == (19, 4) and frame.text().contains("t goes off the edge")
 }
