@@ -11,7 +11,7 @@ table letter(kind: Kind) -> Str {
 // Returns a letter for each line's type, or a dot if it's blank. N is a speaker's name.
 fn letters(lines: [Line], typing: Size? = none) -> Text {
   elements(lines, typing)
-    .map(each_line => if each_line.is_blank() { "." } else { letter(each_line.kind) })
+    .map(element => if element.is_blank() { "." } else { letter(element.kind) })
     .join("")
 }
 

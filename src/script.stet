@@ -30,6 +30,17 @@ pub fn is_blank(text: Str) -> Bool { unicode.trim(text).is_empty() }
 // A place in a script. `offset` counts bytes from the start of the line.
 pub data Position { line: Size, offset: Size }
 
+// Returns `from` if its line has text, or else the start of the next line that does. If there's
+// none, the result's line is `elements.size`.
+pub fn skip_blank_lines(elements: [Element], from: Position) -> Position {
+  var at = from
+  while at.line < elements.size and elements[at.line].is_blank() {
+    at = Position { line: at.line + 1, offset: 0 }
+  }
+
+  at
+}
+
 // Splits text at LF, CR LF or CR, which is what terminals send in a paste. There's always one more
 // piece than there are line breaks.
 pub fn split_lines(text: Str) -> List<Text> {

@@ -1,0 +1,68 @@
+import ./samples
+
+// Returns each page as one text, with a | between its rows and no indents.
+fn paged(text: Str, height: Height) -> List<Text> {
+  elements = samples.elements(text)
+  paginate(elements, height).map(page => {
+    var lines = page.rows.map(row => copy row.text(elements).trim())
+    if page.continued_name is some(name) { lines.insert(0, "<{name}>") }
+    if page.foot is some(foot) { lines.push(foot.text) }
+    lines.join("|")
+  })
+}
+
+test "a page is filled to its last row, and blank lines at its edges are dropped" {
+  expect paged("\nOne.\n\nTwo.\n\n\nThree.\n", 3) == ["One.||Two.", "Three."]
+  expect paged(" \n\n", 3).is_empty()
+}
+
+test "a heading and a name move to the next page with what they introduce" {
+  expect paged("Rain.\n\nINT. BAR\n\nWind.", 4) == ["Rain.", "INT. BAR||Wind."]
+  expect paged("Rain.\n\nINT. BAR\n\nMARA\n(low)\nGo.", each(5, 6))
+    == ["Rain.", "INT. BAR||MARA|(low)|Go."]
+}
+
+test "a speech breaks between sentences, even in the middle of a row" {
+  speech = "I waited at the station for hours. Nobody came. Then the last train left without me, and I walked all the way home."
+  expect paged("MARA (V.O.)\n{speech}", 4) == [
+    "MARA (V.O.)|I waited at the station for hours.|Nobody came.|(MORE)",
+    "<MARA (V.O.)>|Then the last train left without|me, and I walked all the way home.",
+  ]
+}
+
+test "a speech moves whole if its first sentence doesn't fit" {
+  expect paged(
+    "Rain.\n\nMARA\nI waited and waited for hours for Dr. Ray, who had promised that he would come.",
+    5,
+  )
+    == [
+      "Rain.",
+      "MARA|I waited and waited for hours for|Dr. Ray, who had promised that he|would come.",
+    ]
+}
+
+test "a speech that just fits isn't split" {
+  expect paged("MARA\nOne.\nTwo.\n\nRain.", 3) == ["MARA|One.|Two.", "Rain."]
+}
+
+test "a direction stays with the words after it" {
+  expect paged("MARA\nGo.\n(softly.)\nNow.\nPlease.", 4)
+    == ["MARA|Go.|(MORE)", "<MARA>|(softly.)|Now.|Please."]
+}
+
+test "only a sentence that's longer than a page is broken, with the name on every page" {
+  expect paged("MARA\nand\nso\non\nand on", 3)
+    == ["MARA|and|(MORE)", "<MARA>|so|(MORE)", "<MARA>|on|and on"]
+}
+
+test "action breaks between sentences too, with no marks" {
+  sentence = "The rain comes down on the roofs of the old town"
+  expect paged("One.\nTwo.\nThree. {sentence} all night.", 3)
+    == ["One.|Two.|Three.", "{sentence} all night."]
+}
+
+test "where there's nothing to keep a heading with, the page ends with a mark" {
+  expect paged("Rain.\n\nINT. BAR\n", 4) == ["Rain.||INT. BAR|(CONTINUED)"]
+  expect paged("INT. A\nINT. B\nINT. C\nRain.", 6)
+    == ["INT. A||INT. B|(CONTINUED)", "INT. C||Rain."]
+}
