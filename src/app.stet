@@ -3,7 +3,15 @@ import ./document { Document }
 import ./layout { Layout }
 import ./script { Line, Position }
 
-pub type Motion = left | right | up | down | row_start | row_end | script_start | script_end
+pub type Motion =
+  | left
+  | right
+  | rows(Int)  // down, or up if it's negative
+  | row_start
+  | row_end
+  | script_start
+  | script_end
+
 pub type Command = insert(Text) | delete_backward | delete_forward | move(Motion)
 
 pub type App {
@@ -20,7 +28,7 @@ pub fn App.new(take lines: List<Line>) -> App {
 }
 
 pub fn App.run(edit self, command: Command) {
-  is_vertical = command is :move(:up | :down)
+  is_vertical = command is :move(:rows(_))
   @goal_column = if is_vertical { @column() } else { none }
   match command {
     :insert(text) => @document.insert(text)
@@ -41,8 +49,7 @@ fn App.destination(self, motion: Motion) -> Position? {
   match motion {
     :left => @document.before_caret()
     :right => @document.after_caret()
-    :up => @layout.row_above(caret)?.place_at(@layout.elements, @column())
-    :down => @layout.row_below(caret)?.place_at(@layout.elements, @column())
+    :rows(distance) => @layout.row_from(caret, distance).place_at(@layout.elements, @column())
     :row_start => @layout.row_with(caret).position()
     :row_end => @layout.row_with(caret).place_at(@layout.elements, Int.max_value())
     :script_start => Position { line: 0, offset: 0 }

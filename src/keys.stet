@@ -2,9 +2,12 @@
 import extra/tui { Event, Key, Mods }
 import ./app { Command }
 
-pub fn command_for(event: Event) -> Command? {
+// `screenful` is how many rows Page Up and Page Down move.
+pub fn command_for(event: Event, screenful: Size) -> Command? {
   match event {
     :key(:char(character), :plain) => :insert("{character}")
+    :key(:page_up, :plain) => :move(:rows(-screenful))
+    :key(:page_down, :plain) => :move(:rows(screenful))
     :key(key, mods) => shortcut(key, mods)
     :paste(text) => :insert(text)
     else => none
@@ -19,8 +22,8 @@ table shortcut(key: Key, mods: Mods) -> Command? {
   :delete    | :plain => :delete_forward
   :left      | :plain => :move(:left)
   :right     | :plain => :move(:right)
-  :up        | :plain => :move(:up)
-  :down      | :plain => :move(:down)
+  :up        | :plain => :move(:rows(-1))
+  :down      | :plain => :move(:rows(1))
   :home      | :plain => :move(:row_start)
   :end       | :plain => :move(:row_end)
   :home      | :ctrl  => :move(:script_start)

@@ -1,22 +1,38 @@
 // What the screen shows.
+import unicode
 import extra/term_ui as ui
 import extra/tui { Frame, Style }
 import ./app { App }
 import ./keys
+import ./printing
 import ./rows { Content }
 import ./script
 
 // This runs again after every key or timer, so it changes the state only inside a handler.
 pub fn show(edit app: App) {
-  ui.canvas((edit frame) => draw_script(edit frame, app))
-  if ui.is_pressed(:char('q'), mods: :ctrl, help: "quit") { ui.quit() }
-  ui.on_event(event => {
-    command = keys.command_for(event) else return false
-    app.run(command)
-    true
+  ui.with_size((_, height) => {
+    ui.canvas((edit frame) => draw_script(edit frame, app))
+    ui.on_event(event => {
+      command = keys.command_for(event, height) else return false
+      app.run(command)
+      true
+    })
   })
 
+  status_bar(app)
+  if ui.is_pressed(:char('q'), mods: :ctrl, help: "quit") { ui.quit() }
   ui.key_help()
+}
+
+const muted = Style { dim: true }
+
+fn status_bar(app: App) {
+  caret = app.document.caret
+  ui.row(gap: 2, padding: (1, 0), style: Style { reverse: true }, () => {
+    ui.label(app.layout.elements[caret.line].kind.label)
+    ui.spacer()
+    ui.label("Page {app.layout.page_number(caret)} of {app.layout.page_count()}")
+  })
 }
 
 table style_of(content: Content) -> Style {
@@ -29,15 +45,22 @@ table style_of(content: Content) -> Style {
 // As on a typewriter, the paper moves and the caret's row stays in the middle.
 fn draw_script(edit frame: Frame, app: App) {
   layout = app.layout
-  caret_row = layout.find(app.document.caret)
+  caret_row = layout.find(app.document.caret).0
   caret_column = layout.column_of(app.document.caret)
   top = max(caret_row - frame.rows / 2, 0)
 
   // The page is centered, unless that would put the caret out of sight.
   left = min(max((frame.columns - script.page_width) / 2, 0), frame.columns - 1 - caret_column)
-  for y, row in layout.rows[top..].first_items(frame.rows) {
-    frame.put(left, y, row.text(layout.elements), style_of(row.content))
+  for y, shown in layout.rows[top..].first_items(frame.rows) {
+    match shown {
+      :script(row) => frame.put(left, y, row.text(layout.elements), style_of(row.content))
+      :foot(foot) => frame.put(left, y, printing.foot_row(foot), muted)
+      :continued_name(name) => frame.put(left, y, printing.continued_row(name), muted)
+      :page_break(number) => frame.put(left, y, page_rule(number), Style { color: :yellow })
+    }
   }
 
   frame.cursor = (left + caret_column, caret_row - top)
 }
+
+fn page_rule(number: Size) -> Text { unicode.center(" page {number} ", script.page_width, '─') }

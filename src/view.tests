@@ -3,6 +3,7 @@
 const up = "\x1b[A"
 const down = "\x1b[B"
 const left = "\x1b[D"
+const page_up = "\x1b[5~"
 const home = "\x1b[H"
 const end = "\x1b[F"
 
@@ -41,6 +42,17 @@ test "Home and End stay in their row of a line that wraps" {
 
 test "the page is centered, and scrolls to keep the caret in sight" {
   expect screen_after("Go.", (80, 24)).cursor == (13, 0)
-  frame = screen_after("Rain.\r".repeat(30) + "A long line that goes off the edge", (20, 9))
+  frame = screen_after("Rain.\r".repeat(30) + "A long line that goes off the edge", (20, 10))
   expect frame.cursor == (19, 4) and frame.text().contains("t goes off the edge")
+}
+
+test "a page break is shown as soon as typing reaches it" {
+  typed = "Rain.\r".repeat(50) + "MARA\rGo.\rNow."
+  expect screen_after(typed).text().contains("Page 1 of 1")
+
+  shown = screen_after(typed + "\rPlease.").text().lines().map(line => copy line.trim())
+  expect shown[5..12] == ["MARA", "Go.", "(MORE)", page_rule(2), "MARA (CONT'D)", "Now.", "Please."]
+  expect shown[22].starts_with("Speech") and shown[22].ends_with("Page 2 of 2")
+  expect screen_after(typed + "\rPlease.{up}{up}").cursor == (13, 11)
+  expect screen_after(typed + "\rPlease.{page_up}").text().contains("Page 1 of 2")
 }
