@@ -1,7 +1,7 @@
 // The editor's state, and what the writer can do to it. There are no ports here.
 import ./document { Document }
 import ./layout { Layout }
-import ./script { Line, Position }
+import ./script { Kind, Line, Position }
 
 pub type Motion =
   | left
@@ -12,12 +12,20 @@ pub type Motion =
   | script_start
   | script_end
 
-pub type Command = insert(Text) | delete_backward | delete_forward | move(Motion)
+pub type Command =
+  | insert(Text)
+  | delete_backward
+  | delete_forward
+  | move(Motion)
+  | choose(Kind?)
+  | choose_next
 
 pub type App {
   pub readonly document: Document,
   // It's frozen because the event loop copies the App for each key.
   pub readonly layout: Frozen<Layout>,
+  // A message for the writer, which is shown until their next command.
+  pub notice: Text = "",
   // The column that a run of Up and Down keeps to, across shorter rows.
   goal_column: Int? = none,
 }
@@ -30,15 +38,29 @@ pub fn App.new(take lines: List<Line>) -> App {
 pub fn App.run(edit self, command: Command) {
   is_vertical = command is :move(:rows(_))
   @goal_column = if is_vertical { @column() } else { none }
+  @notice.clear()
+  @apply(command) catch document.ChoicesDiffer(_) {
+    @notice = "Not joined: you chose different types for these lines."
+  }
+
+  typing = if command is :move(_) { none } else { @document.caret.line }
+  @layout = Frozen.of(Layout(@document.lines, typing))
+}
+
+fn App.apply(edit self, command: Command) {
   match command {
     :insert(text) => @document.insert(text)
     :delete_backward => @document.delete_backward()
     :delete_forward => @document.delete_forward()
     :move(motion) => if @destination(motion) is some(place) { @document.move_to(place) }
+    :choose(kind) => @document.choose(kind)
+    :choose_next => @document.choose(next_choice(@document.current_line().chosen))
   }
+}
 
-  typing = if command is :move(_) { none } else { @document.caret.line }
-  @layout = Frozen.of(Layout(@document.lines, typing))
+// Goes through the types in order, and then back to automatic.
+fn next_choice(chosen: Kind?) -> Kind? {
+  Kind.all.get(if chosen is some(kind) { Int(kind) + 1 } else { 0 })
 }
 
 fn App.column(self) -> Int { @goal_column else @layout.column_of(@document.caret) }

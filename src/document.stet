@@ -1,9 +1,12 @@
 // The script as it's being edited: its lines, the caret, and every way to change them.
 import unicode
-import ./script { Line, Position }
+import ./script { Kind, Line, Position }
 
 // There's always at least one line, and the caret is in one.
 pub type Document { pub readonly lines: List<Line>, pub readonly caret: Position }
+
+// Two lines can't be joined, because one would lose the type that was chosen for it.
+pub data ChoicesDiffer {}
 
 // The caret starts at the end, where the writing goes on.
 pub fn Document.new(take lines: List<Line>) -> Document {
@@ -15,6 +18,8 @@ pub fn Document.new(take lines: List<Line>) -> Document {
 fn end_of(lines: [Line], line: Size) -> Position {
   Position { line, offset: lines[line].text.size }
 }
+
+pub fn Document.current_line(self) -> read Line { @lines[@caret.line] }
 
 pub fn Document.end(self) -> Position { end_of(@lines, @lines.size - 1) }
 
@@ -47,12 +52,20 @@ pub fn Document.after_caret(self) -> Position? {
 // Types or pastes text at the caret. It may have line breaks.
 pub fn Document.insert(edit self, text: Str) {
   Position { line, offset } = @caret
-  current = @lines[line]
+  current = @current_line()
   var lines = script.split_lines(text).map(piece => Line { text: piece })
   last = lines.size - 1
   lines[0].text.insert(0, current.text[..offset])
   caret = Position { line: line + last, offset: lines[last].text.size }
   lines[last].text.add(current.text[offset..])
+
+  // A chosen type stays with the words that it was chosen for, on both sides of a split.
+  has_words_after = not script.is_blank(current.text[offset..])
+  if has_words_after { lines[last].chosen = current.chosen }
+  if not has_words_after or not script.is_blank(current.text[..offset]) {
+    lines[0].chosen = current.chosen
+  }
+
   @replace_lines(line, line + 1, lines, caret)
 }
 
@@ -65,8 +78,24 @@ pub fn Document.delete_forward(edit self) {
 }
 
 fn Document.delete(edit self, start: Position, end: Position) {
-  text = @lines[start.line].text[..start.offset] + @lines[end.line].text[end.offset..]
-  @replace_lines(start.line, end.line + 1, [Line { text }], start)
+  (first, last) = (@lines[start.line], @lines[end.line])
+  text = first.text[..start.offset] + last.text[end.offset..]
+  line = Line { text, chosen: joined_choice(first, last) }
+  @replace_lines(start.line, end.line + 1, [line], start)
+}
+
+// A blank line's choice goes when that line does.
+fn joined_choice(upper: Line, lower: Line) -> Kind? {
+  if script.is_blank(lower.text) { return upper.chosen }
+  if script.is_blank(upper.text) or upper.chosen is none { return lower.chosen }
+  if lower.chosen is not none and lower.chosen != upper.chosen { fail ChoicesDiffer {} }
+  upper.chosen
+}
+
+// Sets the type of the caret's line by hand. With none, it's recognized automatically again.
+pub fn Document.choose(edit self, kind: Kind?) {
+  line = Line { text: @current_line().text, chosen: kind }
+  @replace_lines(@caret.line, @caret.line + 1, [line], @caret)
 }
 
 // Every change to the text goes through here.

@@ -42,3 +42,39 @@ test "a letter and its accent are deleted together" {
   document.delete_forward()
   expect document.marked() == "|!"
 }
+
+fn Document.choices(self) -> List<Kind?> { @lines.map(line => line.chosen) }
+
+fn choices_after_enter(marked: Str) -> List<Kind?> {
+  var document = document_at(marked)
+  document.choose(:speech)
+  document.insert("\n")
+  document.choices()
+}
+
+test "a chosen type stays with its words when a line is split" {
+  expect choices_after_enter("|Go now") == [none, :speech]
+  expect choices_after_enter("Go |now") == [:speech, :speech]
+  expect choices_after_enter("Go now|") == [:speech, none]
+}
+
+fn two_lines(upper: Line, lower: Line) -> Document {
+  var document = Document([upper, lower])
+  document.move_to(Position { line: 1, offset: 0 })
+  document
+}
+
+test "a chosen type survives a join" {
+  chosen = Line { text: "Go", chosen: :speech }
+  other = each(Line { text: "now" }, Line { text: " ", chosen: :action }, chosen)
+  var document = if each(true, false) { two_lines(chosen, other) } else { two_lines(other, chosen) }
+  document.delete_backward()
+  expect document.choices() == [:speech]
+}
+
+test "lines with different chosen types aren't joined" {
+  var document =
+    two_lines(Line { text: "Go", chosen: :speech }, Line { text: "Rain", chosen: :action })
+  expect document.delete_backward() fails ChoicesDiffer {}
+  expect document.marked() == "Go\n|Rain" and document.choices() == [:speech, :action]
+}

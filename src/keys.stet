@@ -28,5 +28,12 @@ table shortcut(key: Key, mods: Mods) -> Command? {
   :end       | :plain => :move(:row_end)
   :home      | :ctrl  => :move(:script_start)
   :end       | :ctrl  => :move(:script_end)
+  :char('t') | :ctrl  => :choose_next
+  :char('1') | :alt   => :choose(:heading)
+  :char('2') | :alt   => :choose(:action)
+  :char('3') | :alt   => :choose(:speaker)
+  :char('4') | :alt   => :choose(:direction)
+  :char('5') | :alt   => :choose(:speech)
+  :char('0') | :alt   => :choose(none)
   _          | _      => none
 }

@@ -8,7 +8,7 @@ pub fn elements(lines: [Line], typing: Size? = none) -> List<Element> {
   var decided = List<Element>(), cast = Set<Text>()
   for index, line in lines {
     above = if decided.last() is some(last) and not last.is_blank() { last.kind } else { none }
-    kind = guess(lines, index, above, cast, typing)
+    kind = line.chosen else guess(lines, index, above, cast, typing)
     if kind is :speaker {
       cast.add(wording.standard_form(wording.bare_name(line.text)))
     }
@@ -44,8 +44,11 @@ fn is_speaker(lines: [Line], index: Size, cast: Set<Text>, typing: Size?) -> Boo
   name = wording.bare_name(text)
   is_in_capitals = wording.is_in_capitals(name)
   if not is_in_capitals and not cast.has(wording.standard_form(name)) { return false }
-  if lines.get(index + 1) is some(below) and could_be_said(below) { return true }
-  if typing == index + 1 { return script.is_blank(lines[index + 1].text) }
+  if lines.get(index + 1) is some(below)
+      and could_be_said(below)
+      and (typing == index + 1 or not script.is_blank(below.text)) {
+    return true
+  }
 
   // Ordinary lines begin with "A", "Mara" and "INT" too, and shouldn't jump about as they're typed.
   typing == index
@@ -55,6 +58,6 @@ fn is_speaker(lines: [Line], index: Size, cast: Set<Text>, typing: Size?) -> Boo
 }
 
 fn could_be_said(line: Line) -> Bool {
-  is_heading = wording.after_opener(line.text) is not none and wording.is_in_capitals(line.text)
-  not script.is_blank(line.text) and not is_heading
+  if line.chosen is some(kind) { return kind.is_under_name() }
+  wording.after_opener(line.text) is none or not wording.is_in_capitals(line.text)
 }

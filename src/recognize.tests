@@ -59,3 +59,18 @@ test "a name that's being typed doesn't wait for its speech" {
   expect kinds("BOOM\n\n", typing: 2) == "A.."
   expect kinds("MARA\nHi.\n\n{each("A", "IN", "EXT", "Mara")}", typing: 3) == "NS.A"
 }
+
+test "a chosen type stands, whatever the wording and the neighbors" {
+  var lines = samples.lines("INT. BAR\n\nMARA\n(low)\nGo.\n\nRain.")
+  (index, kind) = (each(0..7), each(Kind.all))
+  lines[index].chosen = kind
+  expect elements(lines, typing: each(0..7))[index].kind == kind
+}
+
+test "neighbors follow a chosen type" {
+  var lines = samples.lines("BOOM\nSmoke.\n\n美咲\n行け。\n\n美咲\n今。")
+  expect letters(lines) == "NS.AA.AA"
+  lines[1].chosen = :action
+  lines[3].chosen = :speaker
+  expect letters(lines) == "AA.NS.NS"
+}

@@ -18,7 +18,8 @@ pub fn Kind.is_under_name(self) -> Bool { self is :direction | :speech }
 pub fn Kind.is_dialogue(self) -> Bool { self is :speaker | :direction | :speech }
 
 // A line as it was typed. It's a whole paragraph, and may take several rows on the page.
-pub data Line { text: Text }
+// `chosen` is its type, if the writer has set that by hand.
+pub data Line { text: Text, chosen: Kind? = none }
 
 // A line whose type has been decided. A blank one has the type that plain words there would get.
 pub data Element { text: Text, kind: Kind }

@@ -20,8 +20,12 @@ pub fn show(edit app: App) {
   })
 
   status_bar(app)
-  if ui.is_pressed(:char('q'), mods: :ctrl, help: "quit") { ui.quit() }
-  ui.key_help()
+  if ui.is_pressed(:char('q'), mods: :ctrl) { ui.quit() }
+  if app.notice.is_empty() {
+    ui.label(" ^T type  ^Q quit", style: muted)
+  } else {
+    ui.text(" {app.notice}", style: Style { bold: true })
+  }
 }
 
 const muted = Style { dim: true }
@@ -29,7 +33,14 @@ const muted = Style { dim: true }
 fn status_bar(app: App) {
   caret = app.document.caret
   ui.row(gap: 2, padding: (1, 0), style: Style { reverse: true }, () => {
-    ui.label(app.layout.elements[caret.line].kind.label)
+    kind = app.layout.elements[caret.line].kind
+    ui.label(
+      if app.document.current_line().chosen is none {
+        "{kind.label}"
+      } else {
+        "{kind.label} (chosen)"
+      }
+    )
     ui.spacer()
     ui.label("Page {app.layout.page_number(caret)} of {app.layout.page_count()}")
   })
@@ -53,7 +64,11 @@ fn draw_script(edit frame: Frame, app: App) {
   left = min(max((frame.columns - script.page_width) / 2, 0), frame.columns - 1 - caret_column)
   for y, shown in layout.rows[top..].first_items(frame.rows) {
     match shown {
-      :script(row) => frame.put(left, y, row.text(layout.elements), style_of(row.content))
+      :script(row) => {
+        frame.put(left, y, row.text(layout.elements), style_of(row.content))
+        is_chosen = app.document.lines[row.line].chosen is not none and row.content is not :gap
+        if is_chosen { frame.put(left - 2, y, "•", Style { color: :magenta }) }
+      }
       :foot(foot) => frame.put(left, y, printing.foot_row(foot), muted)
       :continued_name(name) => frame.put(left, y, printing.continued_row(name), muted)
       :page_break(number) => frame.put(left, y, page_rule(number), Style { color: :yellow })

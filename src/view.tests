@@ -56,3 +56,19 @@ test "a page break is shown as soon as typing reaches it" {
   expect screen_after(typed + "\rPlease.{up}{up}").cursor == (13, 11)
   expect screen_after(typed + "\rPlease.{page_up}").text().contains("Page 1 of 2")
 }
+
+test "a type that's chosen is marked, and stays as the line is typed" {
+  frame = screen_after("\x1b5INT. BAR", (64, 24))
+  expect frame.text().starts_with("•           INT. BAR")
+    and frame.text().contains("Speech (chosen)")
+  expect screen_after("\x1b5INT. BAR\x1b0").text().contains("Scene heading  ")
+}
+
+test "Ctrl-T goes through the types and back to automatic" {
+  expect screen_after("x\x14\x14\x14").text().contains("Speaker (chosen)")
+  expect not screen_after("x" + "\x14".repeat(6)).text().contains("chosen")
+}
+
+test "a join that's refused says why" {
+  expect screen_after("\x1b5Go\r\x1b2Rain{home}\x7f").text().contains("Not joined")
+}
