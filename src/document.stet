@@ -3,7 +3,12 @@ import unicode
 import ./script { Kind, Line, Position }
 
 // There's always at least one line, and the caret is in one.
-pub type Document { pub readonly lines: List<Line>, pub readonly caret: Position }
+pub type Document {
+  pub readonly lines: List<Line>,
+  pub readonly caret: Position,
+  // This goes up with every change to the lines.
+  pub readonly revision: Int = 0,
+}
 
 // Two lines can't be joined, because one would lose the type that was chosen for it.
 pub data ChoicesDiffer {}
@@ -111,4 +116,5 @@ fn Document.replace_lines(
   @lines.append(lines)
   @lines.append(rest)
   @caret = caret
+  @revision += 1
 }

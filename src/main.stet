@@ -1,28 +1,56 @@
-// screenplay
+// screenplay FILE
 //
-// Edits a screenplay on the terminal.
+// Edits a screenplay on the terminal, and saves it as it changes.
 import cli
 import io
 import screen_io { ScreenIo }
 import terminal
 import extra/term_ui as ui
 import ./app { App }
+import ./script_file
+import ./storage { Store }
 import ./view
 
-// Edits a screenplay.
-data Options is cli.Cli {}
+// Edits the screenplay in FILE, which is created if it isn't there.
+data Options { file: cli.File }
+
+Options is cli.Cli { file as "FILE" }
 
 // How long the program has to finish after a signal such as SIGTERM.
 const time_to_stop = 5s
+const save_interval = 2s
+
+type State { app: App, store: Store }
+
+fn show(edit state: State) {
+  is_saved = state.store.is_saved(state.app.document)
+  view.show(edit state.app, state.store.name, is_saved)
+  if ui.is_pressed(:char('s'), mods: :ctrl) { save(edit state) }
+  if not is_saved and ui.every("save", save_interval) { save(edit state) }
+}
+
+// The writer can carry on after a failure, and the save is tried again.
+fn save(edit state: State) {
+  name = state.store.name
+  state.store.save(state.app.document) catch e {
+    state.app.notice = "Not saved: {e}"
+    return
+  }
+
+  state.app.notice = if state.store.name == name {
+    ""
+  } else {
+    "Someone else changed {name}, so yours is now {state.store.name}."
+  }
+}
 
 // Takes over the terminal, runs the view until it ends, and then puts the terminal back.
-fn run_on_screen(edit app: App) -> ui.Ending {
+fn run_on_screen(edit state: State) -> ui.Ending {
   (ending, received) = terminal.full_screen(time_to_stop, screen => with ScreenIo = screen.io() {
-    ui.run(
-      edit app,
-      ui.Options { uses_mouse: false },
-      (edit draft, edit provider) => with ui.View = edit provider { view.show(edit draft) },
-    )
+    options = ui.Options { uses_mouse: false }
+    ui.run(edit state, options, (edit draft, edit provider) => with ui.View = edit provider {
+      show(edit draft)
+    })
   })
 
   // If a signal stopped the program, it exits by that signal once main has returned.
@@ -30,16 +58,35 @@ fn run_on_screen(edit app: App) -> ui.Ending {
   ending
 }
 
-fn main() -> u8 {
-  _ = cli.read<Options>("screenplay") catch e { return cli.report(e) }
-  var app = App([])
-  ending = run_on_screen(edit app) catch e {
-    return io.report(1, "screenplay: can't use the terminal: {e}")
+// This is the last chance to keep the work, so it tries a copy, and then standard output. Returns
+// whether the script is in its own file.
+fn save_at_exit(edit store: Store, app: App) -> Bool {
+  store.save(app.document) catch problem {
+    Log.line("screenplay: can't save: {problem}")
+    store.save_copy(app.document) catch e {
+      Console.print(script_file.encode(app.document.lines))
+      Log.line("screenplay: can't save a copy either, so the script is printed above: {e}")
+      return false
+    }
   }
 
-  // Save the user's work however it ended, but act on what they chose only after a quit.
-  match ending {
+  if store.is_copy { Log.line("screenplay: your version is in {store.name}") }
+  not store.is_copy
+}
+
+fn main() -> u8 {
+  options = cli.read<Options>("screenplay") catch e { return cli.report(e) }
+  (store, lines) = storage.open(options.file.path()) catch e {
+    return io.report(1, "screenplay: {e}")
+  }
+
+  var state = State { app: App(lines), store }
+  code: u8 = match run_on_screen(edit state) {
     :quit => 0
     :interrupted => 130  // as a shell reports Ctrl-C
+  } catch e {
+    io.report(1, "screenplay: can't use the terminal: {e}")
   }
+
+  if save_at_exit(edit state.store, state.app) { code } else { 1 }
 }

@@ -1,38 +1,123 @@
-// These tests run the real main on a fake terminal. Time is simulated, so waiting takes no time.
-import sockets { FakeSignals }
-import system { FakeEnv, FakeLog, FakeStdin, FakeStdout }
-import unix { FakeTerminal }
-
-with Env = FakeEnv.new(),
-  Log = FakeLog.new(),
-  Signals = FakeSignals.new(),
-  Stdin = FakeStdin { input: [], stays_open: true },
-  Stdout, Console = FakeStdout.new(),
-  Terminal = FakeTerminal.new()
-
-test "Ctrl-Q quits, and the terminal is put back" {
-  // If the key were lost, the program would rightly keep running.
-  run_as_written()
-  Stdin.after(1s, "Rain.")
-  Stdin.after(2s, "\x11")
-  expect main() == 0 and Terminal.mode is :normal
-  expect Stdout.out.contains("Rain.")
+// These tests run the real main on a simulated machine, where waiting takes no time.
+import unix
+import extra/tui
+import server/scenarios {
+  HostProcess, becomes_true, read_file, run_command, set_disk_fault, start_command, write_file,
 }
 
-test "Ctrl-C isn't a success" {
-  run_as_written()
-  Stdin.after(1s, "\x03")
-  expect main() == 130
+const ctrl_c = "\x03"
+const ctrl_q = "\x11"
+const ctrl_s = "\x13"
+
+fn screen(editor: HostProcess) -> Text {
+  var pane = tui.Pane.new(80, 24, 0)
+  _ = pane.push(editor.terminal_output().bytes)
+  pane.frame(0).text()
 }
 
-test "the terminal is put back after SIGTERM" {
-  run_as_written()  // If the signal were lost, the program would rightly keep running.
-  Signals.after(1s, :term)
-  _ = main()
-  expect Terminal.mode is :normal and Signals.exit_signal == :term
+// Types the keys, and waits for the screen to show the text.
+fn press(editor: HostProcess, keys: Str, expected: Str) {
+  editor.type_text(keys)
+  expect becomes_true(5s, () => screen(editor).contains(expected))
 }
 
-test "it says so if there's no terminal" {
-  Terminal.attached = false
-  expect main() == 1 and Log.lines.any(line => line.contains("can't use the terminal"))
+fn open_editor() -> HostProcess {
+  editor = start_command("play.txt", has_terminal: true)
+  press(editor, "", "play.txt")
+  editor
+}
+
+fn quit(editor: HostProcess) -> Int? {
+  editor.type_text(ctrl_q)
+  editor.wait_for_exit(10s)
+}
+
+test "a script and its chosen types are there when it's opened again" with scenarios {
+  scenarios.run(main, autostart: false, () => {
+    first = open_editor()
+    press(first, "MARA\rGo.\rINT. BAR\x1b5", "unsaved")
+    expect quit(first) == 0 and read_file("play.txt") == "MARA\nGo.\n[speech] INT. BAR\n"
+
+    second = open_editor()
+    expect screen(second).contains("Speech (chosen)") and quit(second) == 0
+  })
+}
+
+test "a script that isn't changed isn't written" with scenarios {
+  scenarios.run(main, autostart: false, () => {
+    expect quit(open_editor()) == 0 and read_file("play.txt") is none
+    write_file("play.txt", "Rain.\r\n")
+    expect quit(open_editor()) == 0 and read_file("play.txt") == "Rain.\r\n"
+  })
+}
+
+test "typing is saved by itself, and outlasts a power cut" with scenarios {
+  scenarios.run(main, autostart: false, () => {
+    press(open_editor(), "Rain.", "Rain.")
+    scenarios.wait(3s)
+    scenarios.power_loss()
+    expect read_file("play.txt") == "Rain.\n"
+  })
+}
+
+test "Ctrl-C and signals save too" with scenarios {
+  scenarios.run(main, autostart: false, () => {
+    for signal in [none, some(unix.SignalKind.term), some(unix.SignalKind.hup)] {
+      editor = open_editor()
+      press(editor, "x", "unsaved")
+      if signal is some(kind) { editor.signal(kind) } else { editor.type_text(ctrl_c) }
+      expect editor.wait_for_exit(10s) == if signal is some(kind) { kind.exit_code() } else { 130 }
+    }
+
+    expect read_file("play.txt") == "xxx\n"
+  })
+}
+
+test "two editors on one file both keep their work" with scenarios {
+  scenarios.run(main, autostart: false, () => {
+    write_file("play.copy-1.txt", "Earlier.\n")
+    (first, second) = (open_editor(), open_editor())
+    first.type_text("Rain.{ctrl_s}")
+    second.type_text("Wind.{ctrl_s}")
+    expect becomes_true(
+      5s,
+      () => (screen(first) + screen(second)).contains("is now play.copy-2.txt"),
+    )
+
+    first.type_text("..")
+    second.type_text("..")
+    expect [quit(first), quit(second)].count(code => code == 0) == 1
+    saved = ["play.txt", "play.copy-1.txt", "play.copy-2.txt"].filter_map(name => read_file(name))
+    expect saved.sorted() == ["Earlier.\n", "Rain...\n", "Wind...\n"]
+  })
+}
+
+test "a save that fails is shown, and tried again" with scenarios {
+  scenarios.run(main, autostart: false, () => {
+    editor = open_editor()
+    set_disk_fault(:full)
+    press(editor, "Rain.", "Not saved")
+    set_disk_fault(:ok)
+    expect becomes_true(5s, () => read_file("play.txt") == "Rain.\n")
+    expect quit(editor) == 0
+  })
+}
+
+test "a script that can't be saved at all is printed at the end" with scenarios {
+  scenarios.run(main, autostart: false, () => {
+    editor = open_editor()
+    set_disk_fault(:full)
+    press(editor, "\x1b5Rain.", "Rain.")
+    expect quit(editor) == 1 and editor.terminal_output().contains("[speech] Rain.")
+  })
+}
+
+test "it refuses a file that isn't text, and says so if there's no terminal" with scenarios {
+  scenarios.run(main, autostart: false, () => {
+    write_file("photo.jpg", [0xff, 0xd8])
+    expect run_command("photo.jpg", has_terminal: true).exit_code == 1
+
+    result = run_command("play.txt")
+    expect result.exit_code == 1 and result.stderr.contains("can't use the terminal")
+  })
 }

@@ -9,7 +9,7 @@ import ./rows { Content }
 import ./script
 
 // This runs again after every key or timer, so it changes the state only inside a handler.
-pub fn show(edit app: App) {
+pub fn show(edit app: App, file_name: Str, is_saved: Bool) {
   ui.with_size((_, height) => {
     ui.canvas((edit frame) => draw_script(edit frame, app))
     ui.on_event(event => {
@@ -19,10 +19,10 @@ pub fn show(edit app: App) {
     })
   })
 
-  status_bar(app)
+  status_bar(app, file_name, is_saved)
   if ui.is_pressed(:char('q'), mods: :ctrl) { ui.quit() }
   if app.notice.is_empty() {
-    ui.label(" ^T type  ^Q quit", style: muted)
+    ui.label(" ^T type  ^S save  ^Q quit", style: muted)
   } else {
     ui.text(" {app.notice}", style: Style { bold: true })
   }
@@ -30,7 +30,7 @@ pub fn show(edit app: App) {
 
 const muted = Style { dim: true }
 
-fn status_bar(app: App) {
+fn status_bar(app: App, file_name: Str, is_saved: Bool) {
   caret = app.document.caret
   ui.row(gap: 2, padding: (1, 0), style: Style { reverse: true }, () => {
     kind = app.layout.elements[caret.line].kind
@@ -41,7 +41,11 @@ fn status_bar(app: App) {
         "{kind.label} (chosen)"
       }
     )
-    ui.spacer()
+    ui.label(
+      if is_saved { "{file_name}" } else { "{file_name} (unsaved)" },
+      align: :right,
+      width: :fill,
+    )
     ui.label("Page {app.layout.page_number(caret)} of {app.layout.page_count()}")
   })
 }

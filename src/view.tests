@@ -12,7 +12,9 @@ const end = "\x1b[F"
 fn screen_after(typed: Str, size: (Int, Int) = (61, 24)) -> Frame {
   var app = App([]), session = ui.Session.new(size)
   session.send_keys(typed)
-  session.render((edit provider) => with ui.View = edit provider { show(edit app) })
+  session.render((edit provider) => with ui.View = edit provider {
+    show(edit app, "play.txt", true)
+  })
 }
 
 test "what's typed or pasted is shown, with the cursor after it" {
