@@ -9,9 +9,7 @@ pub fn elements(lines: [Line], typing: Size? = none) -> List<Element> {
   for index, line in lines {
     above = if decided.last() is some(last) and not last.is_blank() { last.kind } else { none }
     kind = line.chosen else guess(lines, index, above, cast, typing)
-    if kind is :speaker {
-      cast.add(wording.standard_form(wording.bare_name(line.text)))
-    }
+    if kind is :speaker { cast.add(wording.speaker_name(line.text)) }
 
     decided.push(Element { text: line.text, kind })
   }
@@ -43,7 +41,7 @@ fn is_speaker(lines: [Line], index: Size, cast: Set<Text>, typing: Size?) -> Boo
 
   name = wording.bare_name(text)
   is_in_capitals = wording.is_in_capitals(name)
-  if not is_in_capitals and not cast.has(wording.standard_form(name)) { return false }
+  if not is_in_capitals and not cast.has(wording.speaker_name(text)) { return false }
   if lines.get(index + 1) is some(below)
       and could_be_said(below)
       and (typing == index + 1 or not script.is_blank(below.text)) {

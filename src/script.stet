@@ -26,6 +26,8 @@ pub data Element { text: Text, kind: Kind }
 
 pub fn Element.is_blank(self) -> Bool { is_blank(@text) }
 
+pub fn Element.has_text_of(self, kind: Kind) -> Bool { @kind == kind and not @is_blank() }
+
 pub fn is_blank(text: Str) -> Bool { unicode.trim(text).is_empty() }
 
 // A place in a script. `offset` counts bytes from the start of the line.

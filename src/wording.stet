@@ -48,6 +48,12 @@ pub fn standard_form(text: Str) -> Text {
   script.upper_case(unicode.words(unicode.nfc(text)).join(" "))
 }
 
+// Returns who a speaker's line is for. If it's all in parentheses, that's the name.
+pub fn speaker_name(text: Str) -> Text {
+  name = bare_name(text)
+  standard_form(if name.is_empty() { text } else { name })
+}
+
 // Whether the line could be a name and its extensions, in any case. A sentence can't, and nor can
 // a shout or a transition such as CUT TO:.
 pub fn has_name_shape(text: Str) -> Bool {
