@@ -47,6 +47,9 @@ pub fn App.run(edit self, command: Command) {
   @layout = Frozen.of(Layout(@document.lines, typing))
 }
 
+// Lays the script out as it will be printed, where a name that has no speech yet is just action.
+pub fn App.stop_typing(edit self) { @layout = Frozen.of(Layout(@document.lines, none)) }
+
 fn App.apply(edit self, command: Command) {
   match command {
     :insert(text) => @document.insert(text)

@@ -13,7 +13,7 @@ test "the screen's pages are the printed ones" {
     :continued_name(name) => printing.continued_row(name)
   })
 
-  output = printing.print(layout.elements, pages.paginate(layout.elements, pages.standard_height))
+  output = printing.print_script(layout.elements)
   expect shown == output.lines()[1..].filter(line => not line.is_empty()).map(line => copy line)
   expect layout.page_count() == output.count("\x0c") + 1 and layout.page_count() > 2
 }

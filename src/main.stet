@@ -1,4 +1,4 @@
-// screenplay FILE
+// screenplay FILE [--print pages|scenes]
 //
 // Edits a screenplay on the terminal, and saves it as it changes.
 import cli
@@ -7,18 +7,28 @@ import screen_io { ScreenIo }
 import terminal
 import extra/term_ui as ui
 import ./app { App }
+import ./printing
+import ./recognize
+import ./scenes
+import ./script { Element }
 import ./script_file
 import ./storage { Store }
 import ./view
 
 // Edits the screenplay in FILE, which is created if it isn't there.
-data Options { file: cli.File }
+data Options {
+  file: cli.File,
+  print: Output?,  // print the paginated script or the scene list, without opening the editor
+}
 
-Options is cli.Cli { file as "FILE" }
+type Output = pages | scenes
+
+Options is cli.Cli { file as "FILE", print as "--print" }
 
 // How long the program has to finish after a signal such as SIGTERM.
 const time_to_stop = 5s
 const save_interval = 2s
+const not_saved = "Not saved: "
 
 type State { app: App, store: Store }
 
@@ -26,6 +36,7 @@ fn show(edit state: State) {
   is_saved = state.store.is_saved(state.app.document)
   view.show(edit state.app, state.store.name, is_saved)
   if ui.is_pressed(:char('s'), mods: :ctrl) { save(edit state) }
+  if ui.is_pressed(:char('e'), mods: :ctrl) { export(edit state.app, state.store.stem) }
   if not is_saved and ui.every("save", save_interval) { save(edit state) }
 }
 
@@ -33,15 +44,39 @@ fn show(edit state: State) {
 fn save(edit state: State) {
   name = state.store.name
   state.store.save(state.app.document) catch e {
-    state.app.notice = "Not saved: {e}"
+    state.app.notice = "{not_saved}{e}"
     return
   }
 
-  state.app.notice = if state.store.name == name {
-    ""
-  } else {
-    "Someone else changed {name}, so yours is now {state.store.name}."
+  if state.store.name != name {
+    state.app.notice = "Someone else changed {name}, so yours is now {state.store.name}."
+  } else if state.app.notice.starts_with(not_saved) {
+    state.app.notice.clear()
   }
+}
+
+fn render(output: Output, elements: [Element]) -> Text {
+  match output {
+    :pages => printing.print_script(elements)
+    :scenes => scenes.report(elements)
+  }
+}
+
+// Writes each output to a file in the working folder.
+fn export(edit app: App, stem: Str) {
+  app.stop_typing()
+  var written = List<Text>()
+  for output in Output.all {
+    name = "{stem}.{output.name}.txt"
+    io.save("./{name}", render(output, app.layout.elements)) catch e {
+      app.notice = "Not exported: {e}"
+      return
+    }
+
+    written.push(name)
+  }
+
+  app.notice = "Wrote {written.join(" and ")}"
 }
 
 // Takes over the terminal, runs the view until it ends, and then puts the terminal back.
@@ -74,12 +109,8 @@ fn save_at_exit(edit store: Store, app: App) -> Bool {
   not store.is_copy
 }
 
-fn main() -> u8 {
-  options = cli.read<Options>("screenplay") catch e { return cli.report(e) }
-  (store, lines) = storage.open(options.file.path()) catch e {
-    return io.report(1, "screenplay: {e}")
-  }
-
+fn edit_script(path: Path) -> u8 {
+  (store, lines) = storage.open(path)
   var state = State { app: App(lines), store }
   code: u8 = match run_on_screen(edit state) {
     :quit => 0
@@ -89,4 +120,22 @@ fn main() -> u8 {
   }
 
   if save_at_exit(edit state.store, state.app) { code } else { 1 }
+}
+
+fn print_output(path: Path, output: Output) -> u8 {
+  lines = script_file.decode(io.read_text(path))
+  io.write_stdout(render(output, recognize.elements(lines)))
+  0
+}
+
+fn main() -> u8 {
+  options = cli.read<Options>("screenplay") catch e { return cli.report(e) }
+  path = options.file.path()
+  (if options.print is some(output) {
+    print_output(path, output)
+  } else {
+    edit_script(path)
+  }) catch e {
+    io.report(1, "screenplay: {e}")
+  }
 }

@@ -6,6 +6,7 @@ import server/scenarios {
 }
 
 const ctrl_c = "\x03"
+const ctrl_e = "\x05"
 const ctrl_q = "\x11"
 const ctrl_s = "\x13"
 
@@ -99,7 +100,7 @@ test "a save that fails is shown, and tried again" with scenarios {
     press(editor, "Rain.", "Not saved")
     set_disk_fault(:ok)
     expect becomes_true(5s, () => read_file("play.txt") == "Rain.\n")
-    expect quit(editor) == 0
+    expect becomes_true(1s, () => not screen(editor).contains("Not saved")) and quit(editor) == 0
   })
 }
 
@@ -119,5 +120,39 @@ test "it refuses a file that isn't text, and says so if there's no terminal" wit
 
     result = run_command("play.txt")
     expect result.exit_code == 1 and result.stderr.contains("can't use the terminal")
+  })
+}
+
+test "Ctrl-E writes the pages and the scene list, and --print gives the same" with scenarios {
+  scenarios.run(main, autostart: false, () => {
+    editor = open_editor()
+    press(
+      editor,
+      "int. bar\rMARA\rGo.\r\rTHE END{ctrl_e}",
+      "Wrote play.pages.txt and play.scenes.txt",
+    )
+
+    // An autosave doesn't take the message away.
+    scenarios.wait(3s)
+    expect screen(editor).contains("Wrote") and quit(editor) == 0
+
+    pages =
+      "{" ".repeat(58)}1.\n\nINT. BAR\n\n{" ".repeat(22)}MARA\n{" ".repeat(10)}Go.\n\nTHE END\n"
+    for (name, expected) in [("pages", pages), ("scenes", "1. INT. BAR\n   MARA\n")] {
+      expect read_file("play.{name}.txt") == expected
+      expect run_command("play.txt --print {name}") == scenarios.CommandResult { stdout: expected }
+    }
+  })
+}
+
+test "an output that can't be made is reported" with scenarios {
+  scenarios.run(main, autostart: false, () => {
+    expect run_command("missing.txt --print pages").exit_code == 1
+
+    editor = open_editor()
+    set_disk_fault(:full)
+    press(editor, "Rain.{ctrl_e}", "Not exported")
+    set_disk_fault(:ok)
+    expect quit(editor) == 0
   })
 }

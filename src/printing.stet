@@ -7,8 +7,12 @@ import ./wrap
 
 const continued_mark = "(CONT'D)"
 
+pub fn print_script(elements: [Element]) -> Text {
+  print(elements, pages.paginate(elements, pages.standard_height))
+}
+
 // Each page has its number and a blank line at the top, and a form feed comes between two pages.
-pub fn print(elements: [Element], all_pages: [Page]) -> Text {
+fn print(elements: [Element], all_pages: [Page]) -> Text {
   var text = ""
   for index, page in all_pages {
     if index > 0 { text.add("\x0c") }

@@ -12,7 +12,7 @@ pub type Store {
   path: Path,
   pub readonly name: Text,
   // The script's name without its extension, from which other files' names are made.
-  stem: Text,
+  pub readonly stem: Text,
   // What this editor last read from the file or wrote to it.
   contents: Frozen<Text>,
   saved_revision: Int = 0,

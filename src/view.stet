@@ -22,7 +22,7 @@ pub fn show(edit app: App, file_name: Str, is_saved: Bool) {
   status_bar(app, file_name, is_saved)
   if ui.is_pressed(:char('q'), mods: :ctrl) { ui.quit() }
   if app.notice.is_empty() {
-    ui.label(" ^T type  ^S save  ^Q quit", style: muted)
+    ui.label(" ^T type  ^E export  ^S save  ^Q quit", style: muted)
   } else {
     ui.text(" {app.notice}", style: Style { bold: true })
   }
