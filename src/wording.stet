@@ -25,6 +25,13 @@ pub fn after_opener(text: Str) -> Str? {
   none
 }
 
+// Returns a heading's location, which is between its opener and the dash before the time of day.
+pub fn location(heading: Str) -> Text {
+  words = unicode.words(after_opener(heading) else heading)
+  dash = words.find_last_where(word => word is "-" | "--" | "–" | "—")
+  standard_form(words[..dash else words.size].join(" "))
+}
+
 // Whether more typing could turn this text into a heading's opener.
 pub fn could_open_heading(text: Str) -> Bool {
   heading_openers.any(opener => opener.starts_with(text))
@@ -77,4 +84,6 @@ pub fn is_abbreviation(word: Str) -> Bool {
 
 expect after_opener("  int./ext.  car - day") == "car - day"
 expect after_opener("Interesting.") is none
+expect location("int. house - kitchen -- day") == "HOUSE - KITCHEN"
+expect location("EXT. DRIVE-IN") == "DRIVE-IN" and location("EXT. BAR -") == "BAR"
 expect standard_form(" Rene\u{301}e   Roy") == "RENÉE ROY"
