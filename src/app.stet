@@ -2,6 +2,7 @@
 import ./document { Document }
 import ./layout { Layout }
 import ./script { Kind, Line, Position }
+import ./suggest { Suggestion }
 
 pub type Motion =
   | left
@@ -19,11 +20,17 @@ pub type Command =
   | move(Motion)
   | choose(Kind?)
   | choose_next
+  | accept_suggestion
+  | next_suggestion
 
 pub type App {
   pub readonly document: Document,
   // It's frozen because the event loop copies the App for each key.
   pub readonly layout: Frozen<Layout>,
+  // The first is the one that Tab accepts. There are none unless the writer is typing.
+  pub readonly suggestions: List<Suggestion> = [],
+  // Whether the layout allows for a line that's still being typed.
+  is_typing: Bool = false,
   // A message for the writer, which is shown until their next command.
   pub notice: Text = "",
   // The column that a run of Up and Down keeps to, across shorter rows.
@@ -43,12 +50,26 @@ pub fn App.run(edit self, command: Command) {
     @notice = "Not joined: you chose different types for these lines."
   }
 
-  typing = if command is :move(_) { none } else { @document.caret.line }
-  @layout = Frozen.of(Layout(@document.lines, typing))
+  match command {
+    :move(_) => @stop_typing()
+    :next_suggestion if not @suggestions.is_empty() => {}
+    else => @go_on_typing()
+  }
+}
+
+fn App.go_on_typing(edit self) {
+  @is_typing = true
+  @layout = Frozen.of(Layout(@document.lines, @document.caret.line))
+  @suggestions = suggest.at(@layout.elements, @document.current_line(), @document.caret)
 }
 
 // Lays the script out as it will be printed, where a name that has no speech yet is just action.
-pub fn App.stop_typing(edit self) { @layout = Frozen.of(Layout(@document.lines, none)) }
+pub fn App.stop_typing(edit self) {
+  if not @is_typing { return }
+  @is_typing = false
+  @layout = Frozen.of(Layout(@document.lines, none))
+  @suggestions.clear()
+}
 
 fn App.apply(edit self, command: Command) {
   match command {
@@ -58,6 +79,10 @@ fn App.apply(edit self, command: Command) {
     :move(motion) => if @destination(motion) is some(place) { @document.move_to(place) }
     :choose(kind) => @document.choose(kind)
     :choose_next => @document.choose(next_choice(@document.current_line().chosen))
+    :accept_suggestion => if @suggestions.first() is some(first) {
+      @document.rewrite_line(first.applied_to(@document.current_line()))
+    }
+    :next_suggestion => if not @suggestions.is_empty() { @suggestions.push(@suggestions.remove(0)) }
   }
 }
 

@@ -103,6 +103,12 @@ pub fn Document.choose(edit self, kind: Kind?) {
   @replace_lines(@caret.line, @caret.line + 1, [line], @caret)
 }
 
+// Replaces the caret's line, and puts the caret at its end.
+pub fn Document.rewrite_line(edit self, take line: Line) {
+  caret = Position { line: @caret.line, offset: line.text.size }
+  @replace_lines(caret.line, caret.line + 1, [line], caret)
+}
+
 // Every change to the text goes through here.
 fn Document.replace_lines(
   edit self,

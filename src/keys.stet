@@ -28,6 +28,8 @@ table shortcut(key: Key, mods: Mods) -> Command? {
   :end       | :plain => :move(:row_end)
   :home      | :ctrl  => :move(:script_start)
   :end       | :ctrl  => :move(:script_end)
+  :tab       | :plain => :accept_suggestion
+  :tab       | :shift => :next_suggestion
   :char('t') | :ctrl  => :choose_next
   :char('1') | :alt   => :choose(:heading)
   :char('2') | :alt   => :choose(:action)

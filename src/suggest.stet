@@ -7,6 +7,15 @@ import ./wording
 // bytes, and the rest is what's there now, in its standard form.
 pub data Suggestion { kind: Kind, line: Text, added: Size }
 
+// Returns the line once this is accepted. A name that doesn't look like one is marked as a speaker.
+pub fn Suggestion.applied_to(self, current: Line) -> Line {
+  needs_choice =
+    @kind is :speaker and not (wording.has_name_shape(@line) and wording.is_in_capitals(@line))
+  Line { text: @line, chosen: current.chosen else (if needs_choice { Kind.speaker } else { none }) }
+}
+
+pub fn Suggestion.untyped_part(self) -> Str { @line[@line.size - @added..] }
+
 // Returns the ways to finish the caret's line, the likeliest first.
 pub fn at(elements: [Element], current: Line, caret: Position) -> List<Suggestion> {
   if caret.offset < current.text.size { return [] }

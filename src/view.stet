@@ -21,11 +21,7 @@ pub fn show(edit app: App, file_name: Str, is_saved: Bool) {
 
   status_bar(app, file_name, is_saved)
   if ui.is_pressed(:char('q'), mods: :ctrl) { ui.quit() }
-  if app.notice.is_empty() {
-    ui.label(" ^T type  ^E export  ^S save  ^Q quit", style: muted)
-  } else {
-    ui.text(" {app.notice}", style: Style { bold: true })
-  }
+  message_bar(app)
 }
 
 const muted = Style { dim: true }
@@ -48,6 +44,18 @@ fn status_bar(app: App, file_name: Str, is_saved: Bool) {
     )
     ui.label("Page {app.layout.page_number(caret)} of {app.layout.page_count()}")
   })
+}
+
+fn message_bar(app: App) {
+  if not app.notice.is_empty() { return ui.text(" {app.notice}", style: Style { bold: true }) }
+
+  help = match app.suggestions {
+    [] => "^T type  ^E export  ^S save  ^Q quit"
+    [only] => "Tab: {only.line}"
+    [first, second, ..] => "Tab: {first.line}   Shift-Tab: {second.line}"
+  }
+
+  ui.label(" {help}", style: muted)
 }
 
 table style_of(content: Content) -> Style {
@@ -77,6 +85,12 @@ fn draw_script(edit frame: Frame, app: App) {
       :continued_name(name) => frame.put(left, y, printing.continued_row(name), muted)
       :page_break(number) => frame.put(left, y, page_rule(number), Style { color: :yellow })
     }
+  }
+
+  if app.suggestions.first() is some(suggestion) {
+    is_blank = layout.elements[app.document.caret.line].is_blank()
+    column = if is_blank { suggestion.kind.indent } else { caret_column }
+    frame.put(left + column, caret_row - top, suggestion.untyped_part(), muted)
   }
 
   frame.cursor = (left + caret_column, caret_row - top)

@@ -74,3 +74,34 @@ test "Ctrl-T goes through the types and back to automatic" {
 test "a join that's refused says why" {
   expect screen_after("\x1b5Go\r\x1b2Rain{home}\x7f").text().contains("Not joined")
 }
+
+const shift_tab = "\x1b[Z"
+const conversation = "INT. BAR - DAY\r\rMARA\rGo.\r\rJON\rNo.\r\r"
+
+// Returns the row that the cursor is in.
+fn cursor_row(frame: Frame) -> Text {
+  (_, y) = frame.cursor else panic("there's no cursor")
+  frame.text().lines()[y]
+}
+
+test "the next speaker is shown in place, Tab accepts, and Shift-Tab offers another" {
+  offer = screen_after(conversation)
+  expect cursor_row(offer) == " ".repeat(22) + "MARA" and offer.cursor == (0, 8)
+  expect offer.text().contains("Tab: MARA   Shift-Tab: JON")
+  expect screen_after(conversation + "\t").cursor == (26, 8)
+  expect screen_after(conversation + "{shift_tab}\t\rYes.").text().contains("JON\n          Yes.")
+}
+
+test "a suggestion is ignored by typing on" {
+  expect cursor_row(screen_after(conversation + "Man")) == "Man"
+  expect screen_after(conversation + "Ma\r").text().contains("\nMa\n")
+}
+
+test "a location is completed" {
+  expect cursor_row(screen_after(conversation + "ext. b")) == "EXT. BAR"
+  expect cursor_row(screen_after(conversation + "ext. b\t - night")) == "EXT. BAR - NIGHT"
+}
+
+test "an accepted name is a speaker, even if it doesn't look like one" {
+  expect screen_after("\x1b3美咲\rGo.\r\r\t").text().contains("Speaker (chosen)")
+}
