@@ -22,6 +22,8 @@ pub type Command =
   | choose_next
   | accept_suggestion
   | next_suggestion
+  | undo
+  | redo
 
 pub type App {
   pub readonly document: Document,
@@ -77,6 +79,8 @@ fn App.apply(edit self, command: Command) {
     :delete_backward => @document.delete_backward()
     :delete_forward => @document.delete_forward()
     :move(motion) => if @destination(motion) is some(place) { @document.move_to(place) }
+    :undo => @document.undo()
+    :redo => @document.redo()
     :choose(kind) => @document.choose(kind)
     :choose_next => @document.choose(next_choice(@document.current_line().chosen))
     :accept_suggestion => if @suggestions.first() is some(first) {

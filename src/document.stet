@@ -8,7 +8,15 @@ pub type Document {
   pub readonly caret: Position,
   // This goes up with every change to the lines.
   pub readonly revision: Int = 0,
+  // The steps are frozen because the event loop copies the Document for each key.
+  undo_steps: List<Frozen<Splice>> = [],
+  redo_steps: List<Frozen<Splice>> = [],
+  // Whether the last thing done was to type part of a word.
+  is_in_word: Bool = false,
 }
+
+// A change that replaces the lines from `first` to `end`, and then puts the caret somewhere.
+data Splice { first: Size, end: Size, lines: List<Line>, caret: Position }
 
 // Two lines can't be joined, because one would lose the type that was chosen for it.
 pub data ChoicesDiffer {}
@@ -32,6 +40,7 @@ pub fn Document.move_to(edit self, place: Position) {
   require place.line < @lines.size and @lines[place.line].text.is_boundary(place.offset)
 
   @caret = place
+  @is_in_word = false
 }
 
 // Returns the place one character before the caret, or none at the start of the script.
@@ -71,7 +80,13 @@ pub fn Document.insert(edit self, text: Str) {
     lines[0].chosen = current.chosen
   }
 
+  is_one_character = last == 0 and text.char_count() == 1
+  continues_word = is_one_character and @is_in_word
   @replace_lines(line, line + 1, lines, caret)
+
+  // A word is undone whole, by the step that was stored for its first letter.
+  if continues_word { _ = @undo_steps.pop() }
+  @is_in_word = is_one_character and text != " "
 }
 
 pub fn Document.delete_backward(edit self) {
@@ -109,7 +124,7 @@ pub fn Document.rewrite_line(edit self, take line: Line) {
   @replace_lines(caret.line, caret.line + 1, [line], caret)
 }
 
-// Every change to the text goes through here.
+// Every change but an undo or a redo goes through here.
 fn Document.replace_lines(
   edit self,
   first: Size,
@@ -117,10 +132,29 @@ fn Document.replace_lines(
   take lines: List<Line>,
   caret: Position,
 ) {
-  rest = @lines.split_off(end)
-  @lines.truncate(first)
-  @lines.append(lines)
+  @undo_steps.push(Frozen.of(@apply(Splice { first, end, lines, caret })))
+  @redo_steps.clear()
+}
+
+pub fn Document.undo(edit self) {
+  step = @undo_steps.pop() else return
+  @redo_steps.push(Frozen.of(@apply(step.value)))
+}
+
+pub fn Document.redo(edit self) {
+  step = @redo_steps.pop() else return
+  @undo_steps.push(Frozen.of(@apply(step.value)))
+}
+
+// Returns the splice that takes this one back.
+fn Document.apply(edit self, splice: Splice) -> Splice {
+  rest = @lines.split_off(splice.end)
+  removed = @lines.split_off(splice.first)
+  @lines.extend(splice.lines)
+  inverse = Splice { first: splice.first, end: @lines.size, lines: removed, caret: @caret }
   @lines.append(rest)
-  @caret = caret
+  @caret = splice.caret
   @revision += 1
+  @is_in_word = false
+  inverse
 }

@@ -78,3 +78,64 @@ test "lines with different chosen types aren't joined" {
   expect document.delete_backward() fails ChoicesDiffer {}
   expect document.marked() == "Go\n|Rain" and document.choices() == [:speech, :action]
 }
+
+test "typing is undone a word at a time, and a new change drops what could be redone" {
+  var document = Document([])
+  for c in "Go on now".chars { document.insert("{c}") }
+  document.undo()
+  expect document.marked() == "Go on |"
+  document.undo()
+  document.insert("!")
+  document.redo()
+  expect document.marked() == "Go !|"
+}
+
+type Snippet = letter | accent | space | line_break | two_lines
+type Step = insert(Snippet) | backspace | delete | left | right | choose(Kind?)
+
+table snippet_text(snippet: Snippet) -> Str {
+  :letter     => "a"
+  :accent     => "é"
+  :space      => " "
+  :line_break => "\n"
+  :two_lines  => "b\nc"
+}
+
+fn Document.take_step(edit self, step: Step) {
+  match step {
+    :insert(snippet) => @insert(snippet_text(snippet))
+    :backspace => @delete_backward() catch ChoicesDiffer(_) {}
+    :delete => @delete_forward() catch ChoicesDiffer(_) {}
+    :left => if @before_caret() is some(place) { @move_to(place) }
+    :right => if @after_caret() is some(place) { @move_to(place) }
+    :choose(kind) => @choose(kind)
+  }
+}
+
+test "any changes can all be undone, and then redone" (steps: List<Step>) {
+  var document = Document([Line { text: "One", chosen: :speech }, Line { text: "Two" }])
+  original = copy document.lines
+  for step in steps { document.take_step(step) }
+  edited = copy document.lines
+
+  for _ in steps { document.undo() }
+  expect document.lines == original
+  for _ in steps { document.redo() }
+  expect document.lines == edited
+}
+
+// Lists each letter of the script with the type that was chosen for its line.
+fn Document.letters(self) -> List<(Char, Kind?)> {
+  @lines.flat_map(line => line.text.chars.filter(c => c != ' ').map(c => (c, line.chosen)))
+}
+
+test "no editing takes a chosen type from the text that it was chosen for" (steps: List<Step>) {
+  var document =
+    Document([Line { text: "a" }, Line { text: "X Y", chosen: :speech }, Line { text: "" }])
+  for step in steps {
+    has_marked_text = document.current_line().text.chars.any(c => c is 'X' | 'Y')
+    if step is :choose(_) and has_marked_text { continue }
+    document.take_step(step)
+    expect document.letters().all(((c, chosen)) => c is not 'X' | 'Y' or chosen == :speech)
+  }
+}

@@ -30,6 +30,8 @@ table shortcut(key: Key, mods: Mods) -> Command? {
   :end       | :ctrl  => :move(:script_end)
   :tab       | :plain => :accept_suggestion
   :tab       | :shift => :next_suggestion
+  :char('z') | :ctrl  => :undo
+  :char('y') | :ctrl  => :redo
   :char('t') | :ctrl  => :choose_next
   :char('1') | :alt   => :choose(:heading)
   :char('2') | :alt   => :choose(:action)

@@ -50,7 +50,7 @@ fn message_bar(app: App) {
   if not app.notice.is_empty() { return ui.text(" {app.notice}", style: Style { bold: true }) }
 
   help = match app.suggestions {
-    [] => "^T type  ^E export  ^S save  ^Q quit"
+    [] => "^T type  ^Z undo  ^E export  ^S save  ^Q quit"
     [only] => "Tab: {only.line}"
     [first, second, ..] => "Tab: {first.line}   Shift-Tab: {second.line}"
   }

@@ -105,3 +105,8 @@ test "a location is completed" {
 test "an accepted name is a speaker, even if it doesn't look like one" {
   expect screen_after("\x1b3美咲\rGo.\r\r\t").text().contains("Speaker (chosen)")
 }
+
+test "Ctrl-Z undoes and Ctrl-Y redoes" {
+  expect cursor_row(screen_after("Rain falls\x1a")) == "Rain"
+  expect cursor_row(screen_after("Rain falls\x1a\x1a\x19\x19")) == "Rain falls"
+}
