@@ -1,6 +1,7 @@
 // The editor's state, and what the writer can do to it. There are no ports here.
 import ./document { Document }
 import ./layout { Layout }
+import ./scenes { Scene }
 import ./script { Kind, Line, Position }
 import ./suggest { Suggestion }
 
@@ -12,6 +13,7 @@ pub type Motion =
   | row_end
   | script_start
   | script_end
+  | line(Size)
 
 pub type Command =
   | insert(Text)
@@ -25,6 +27,8 @@ pub type Command =
   | undo
   | redo
 
+pub data SceneList { scenes: List<Scene>, selected: Size }
+
 pub type App {
   pub readonly document: Document,
   // It's frozen because the event loop copies the App for each key.
@@ -33,6 +37,8 @@ pub type App {
   pub readonly suggestions: List<Suggestion> = [],
   // Whether the layout allows for a line that's still being typed.
   is_typing: Bool = false,
+  // This is none unless the list is open.
+  pub scene_list: SceneList? = none,
   // A message for the writer, which is shown until their next command.
   pub notice: Text = "",
   // The column that a run of Up and Down keeps to, across shorter rows.
@@ -73,6 +79,24 @@ pub fn App.stop_typing(edit self) {
   @suggestions.clear()
 }
 
+// Opens the list at the caret's scene.
+pub fn App.open_scene_list(edit self) {
+  @stop_typing()
+  all_scenes = scenes.list(@layout.elements)
+  if all_scenes.is_empty() {
+    @notice = "There are no scenes yet. Begin one with INT. or EXT."
+    return
+  }
+
+  selected = all_scenes.find_last_where(scene => scene.line <= @document.caret.line) else 0
+  @scene_list = SceneList { scenes: all_scenes, selected }
+}
+
+pub fn App.go_to_selected_scene(edit self) {
+  list = @scene_list.take() else return
+  @run(:move(:line(list.scenes[list.selected].line)))
+}
+
 fn App.apply(edit self, command: Command) {
   match command {
     :insert(text) => @document.insert(text)
@@ -107,6 +131,7 @@ fn App.destination(self, motion: Motion) -> Position? {
     :row_start => @layout.row_with(caret).position()
     :row_end => @layout.row_with(caret).place_at(@layout.elements, Int.max_value())
     :script_start => Position { line: 0, offset: 0 }
+    :line(line) => Position { line, offset: 0 }
     :script_end => @document.end()
   }
 }

@@ -22,6 +22,8 @@ pub fn show(edit app: App, file_name: Str, is_saved: Bool) {
   status_bar(app, file_name, is_saved)
   if ui.is_pressed(:char('q'), mods: :ctrl) { ui.quit() }
   message_bar(app)
+  if ui.is_pressed(:char('o'), mods: :ctrl) { app.open_scene_list() }
+  if app.scene_list is not none { scene_dialog(edit app) }
 }
 
 const muted = Style { dim: true }
@@ -50,12 +52,29 @@ fn message_bar(app: App) {
   if not app.notice.is_empty() { return ui.text(" {app.notice}", style: Style { bold: true }) }
 
   help = match app.suggestions {
-    [] => "^T type  ^Z undo  ^E export  ^S save  ^Q quit"
+    [] => "^T type  ^O scenes  ^Z undo  ^E export  ^S save  ^Q quit"
     [only] => "Tab: {only.line}"
     [first, second, ..] => "Tab: {first.line}   Shift-Tab: {second.line}"
   }
 
   ui.label(" {help}", style: muted)
+}
+
+fn scene_dialog(edit app: App) {
+  ui.dialog("scenes", "Who speaks in each scene", width: :percent(90), height: :percent(80), () => {
+    if edit app.scene_list is some(list) {
+      list.selected = ui.list("list", list.scenes.size, list.selected, index => {
+        scene = list.scenes[index]
+        ui.label(scene.title(app.layout.elements), style: Style { bold: true })
+        ui.row(padding: (3, 0), () => ui.text(scene.cast(), width: :fill))
+      })
+    }
+
+    if ui.is_pressed(:enter, help: "go there") { app.go_to_selected_scene() }
+    if ui.is_pressed(:escape, help: "close") { app.scene_list = none }
+    if ui.is_pressed(:char('q'), mods: :ctrl) { ui.quit() }
+    ui.key_help()
+  })
 }
 
 table style_of(content: Content) -> Style {

@@ -110,3 +110,12 @@ test "Ctrl-Z undoes and Ctrl-Y redoes" {
   expect cursor_row(screen_after("Rain falls\x1a")) == "Rain"
   expect cursor_row(screen_after("Rain falls\x1a\x1a\x19\x19")) == "Rain falls"
 }
+
+test "Ctrl-O lists the scenes from the caret's, and Enter goes to one" {
+  typed = conversation + "EXT. ROAD\x0f"
+  list = screen_after(typed + "x")
+  expect list.text().contains("MARA, JON") and ui.highlighted_text(list).contains("2. EXT. ROAD")
+  expect screen_after(typed + up + "\r").cursor == (0, 0)
+  expect cursor_row(screen_after(typed + "x\x1b")) == "EXT. ROAD"
+  expect screen_after("\x0f").text().contains("no scenes yet")
+}
