@@ -26,14 +26,17 @@ pub fn Break.fits(self, room: Size) -> Bool {
 
 // Returns the best place to end a page that has these rows, the first of which has text.
 pub fn choose(elements: [Element], page: [Row], room: Size) -> Break {
-  var best = best_in_row(elements, page[0], 0)
-  for index in 1..page.size {
+  var best: Break? = none
+  for index in reverse 0..page.size {
     if page[index].content is not :text(_) { continue }
     candidate = best_in_row(elements, page[index], index)
-    if candidate.fits(room) and candidate.quality.rank >= best.quality.rank { best = candidate }
+    if not candidate.fits(room) { continue }
+    if candidate.quality is :clean { return candidate }
+    if best is some(later) and later.quality.rank >= candidate.quality.rank { continue }
+    best = candidate
   }
 
-  best
+  best else panic("there's room for the first row and a foot")
 }
 
 fn best_in_row(elements: [Element], row: Row, index: Size) -> Break {
