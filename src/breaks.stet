@@ -1,4 +1,7 @@
 // Where a page may end, and which of those places is best.
+import ./page_rules {
+  ends_sentence, has_no_sentence_end, is_body, is_from, is_heading_or_name, is_under_name,
+}
 import ./rows { Row }
 import ./script { Element, Kind }
 import ./sentences
@@ -24,10 +27,42 @@ pub fn Break.fits(self, room: Size) -> Bool {
   @index + (if @foot is none { 1 } else { 2 }) <= room
 }
 
+// The break is in this row, and has the quality and the foot that its place calls for.
+pub spec fn is_break_in(elements: [Element], row: Row, place: Break) -> Bool {
+  kept = Row { ..row, end: place.end }
+  splits_speech = is_under_name(row) and kind_after(elements, kept) is some(:direction | :speech)
+  (place.end == row.end or row.start < place.end < row.end)
+    and (place.foot is some(:continued)) == is_heading_or_name(row)
+    and (place.foot is some(:more)) == splits_speech
+    and (place.quality is :clean | :mid_sentence)
+      == (is_body(row) or kind_after(elements, kept) is none)
+    and (if splits_speech and place.quality is :clean { ends_sentence(elements, row, place.end) })
+    and is_no_worse_than(elements, row, place)
+}
+
+// The break is at least as good as any that this row offers.
+pub spec fn is_no_worse_than(elements: [Element], row: Row, place: Break) -> Bool {
+  (if is_body(row) { place.quality is :clean | :mid_sentence })
+    and (place.quality is :clean or has_no_sentence_end(elements, row))
+}
+
 // Returns the best place to end a page that has these rows, the first of which has text.
 pub fn choose(elements: [Element], page: [Row], room: Size) -> Break {
+  proved require every row in page { is_from(elements, row) }
+  claim result.index < page.size and page[result.index].content is :text(_) and result.fits(room)
+  claim is_break_in(elements, page[result.index], result)
+  claim every row in page[..result.index] { is_no_worse_than(elements, row, result) }
+
   var best: Break? = none
   for index in reverse 0..page.size {
+    invariant if best is some(later) {
+      index <= later.index < page.size
+        and page[later.index].content is :text(_)
+        and later.fits(room)
+        and is_break_in(elements, page[later.index], later)
+        and every i in index..later.index { is_no_worse_than(elements, page[i], later) }
+    }
+
     if page[index].content is not :text(_) { continue }
     candidate = best_in_row(elements, page[index], index)
     if not candidate.fits(room) { continue }
@@ -40,6 +75,9 @@ pub fn choose(elements: [Element], page: [Row], room: Size) -> Break {
 }
 
 fn best_in_row(elements: [Element], row: Row, index: Size) -> Break {
+  proved require is_from(elements, row) and row.content is :text(_)
+  claim result.index == index and is_break_in(elements, row, result)
+
   Element { text, kind } = elements[row.line]
   next = kind_after(elements, row)
   ends_line = row.end == text.size
@@ -68,6 +106,6 @@ fn best_in_row(elements: [Element], row: Row, index: Size) -> Break {
 }
 
 // Returns the type of the next text after this row, or none at the end of the script.
-fn kind_after(elements: [Element], row: Row) -> Kind? {
+pub fn kind_after(elements: [Element], row: Row) -> Kind? {
   elements.get(script.skip_blank_lines(elements, row.next(elements)).line)?.kind
 }

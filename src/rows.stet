@@ -1,5 +1,6 @@
 // Sets a script's lines in rows, within the margins of their types.
 import unicode
+import ./page_rules
 import ./script { Element, Kind, Position }
 import ./wrap
 
@@ -21,8 +22,18 @@ pub fn Row.next(self, elements: [Element]) -> Position {
 
 // Returns the rows from `start` on, until there are `limit` or the script ends.
 pub fn flow(elements: [Element], start: Position, limit: Size) -> List<Row> {
+  proved require start.line < elements.size and start.offset <= elements[start.line].text.size
+  proved require limit > 0 and not elements[start.line].is_blank()
+  claim 0 < result.size <= limit and page_rules.are_in_order(elements, result)
+  claim result[0].position() == start and result[0].content is :text(_)
+
   var rows = List<Row>(), at = start
   while rows.size < limit and at.line < elements.size {
+    invariant at == if rows.last() is some(last) { last.next(elements) } else { start }
+    invariant every row in rows { page_rules.is_from(elements, row) }
+    invariant every i in 1..rows.size { page_rules.follows(elements, rows[i - 1], rows[i]) }
+    invariant if rows.size > 0 { rows[0].position() == start and rows[0].content is :text(_) }
+
     above = if at.offset == 0 and rows.last()?.content is some(:text(kind)) { kind } else { none }
     row = row_at(elements[at.line], at, above)
     at = row.next(elements)

@@ -36,6 +36,10 @@ pub data Position { line: Size, offset: Size }
 // Returns `from` if its line has text, or else the start of the next line that does. If there's
 // none, the result's line is `elements.size`.
 pub fn skip_blank_lines(elements: [Element], from: Position) -> Position {
+  claim result == from or (from.line < result.line <= elements.size and result.offset == 0)
+  claim every line in from.line..result.line { elements[line].is_blank() }
+  claim if result.line < elements.size { not elements[result.line].is_blank() }
+
   var at = from
   while at.line < elements.size and elements[at.line].is_blank() {
     at = Position { line: at.line + 1, offset: 0 }

@@ -5,13 +5,20 @@ import ./wording
 // Returns the last place after `start`, and no later than `end`, where a sentence has just ended.
 // That's past any spaces, so it's where the next one begins.
 pub fn last_end(text: Str, start: Size, end: Size) -> Size? {
+  claim if result is some(offset) { start < offset <= end and ends_at(text, offset) }
+  claim if result is none {
+    every offset in start + 1..end + 1 { not ends_at(text, offset) }
+  }
+
   for offset in reverse start + 1..end + 1 {
-    if text.is_boundary(offset) and is_between_sentences(text[..offset], text[offset..]) {
-      return offset
-    }
+    if ends_at(text, offset) { return offset }
   }
 
   none
+}
+
+pub fn ends_at(text: Str, offset: Int) -> Bool {
+  text.is_boundary(offset) and is_between_sentences(text[..offset], text[offset..])
 }
 
 fn is_between_sentences(before: Str, after: Str) -> Bool {

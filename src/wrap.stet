@@ -20,6 +20,8 @@ pub fn width(text: Str) -> Int {
 // Returns where the row that begins at `start` ends. It takes as many whole words as fit, and cuts
 // a word only if that alone is too wide. Spaces at either end of a row take no room.
 pub fn row_end(text: Str, start: Size, columns: Size) -> Size {
+  claim start <= result <= text.size
+
   var at = start, used = 0, word_start = start, is_after_space = false
   for character in unicode.graphemes(text[start..]) {
     if script.is_blank(character) {
