@@ -106,6 +106,16 @@ fn Document.delete(edit self, start: Position, end: Position) {
 
 // A blank line's choice goes when that line does.
 fn joined_choice(upper: Line, lower: Line) -> Kind? {
+  claim every line in [upper, lower] {
+    if succeeds and line.chosen is not none and not script.is_blank(line.text) {
+      result == line.chosen
+    }
+  }
+
+  claim if fails {
+    upper.chosen is some(one) and lower.chosen is some(other) and one != other
+  }
+
   if script.is_blank(lower.text) { return upper.chosen }
   if script.is_blank(upper.text) or upper.chosen is none { return lower.chosen }
   if lower.chosen is not none and lower.chosen != upper.chosen { fail ChoicesDiffer {} }

@@ -5,6 +5,12 @@ import ./wording
 // `typing` is the line that the writer is in the middle of typing, if any. A name there, or just
 // above it, counts as a speaker even though its speech isn't written yet.
 pub fn elements(lines: [Line], typing: Size? = none) -> List<Element> {
+  claim result.size == lines.size
+  claim every index, line in lines { result[index].text == line.text }
+  claim every index, line in lines {
+    if line.chosen is some(kind) { result[index].kind == kind }
+  }
+
   var decided = List<Element>(), cast = Set<Text>()
   for index, line in lines {
     above = if decided.last() is some(last) and not last.is_blank() { last.kind } else { none }

@@ -21,6 +21,18 @@ pub fn list(elements: [Element]) -> List<Scene> {
 
 // Returns those who speak in these lines, once each, in the order in which they first do.
 fn speakers(scene: [Element]) -> List<Text> {
+  claim every index in 0..scene.size {
+    if speaks_at(scene, index) { result.has(wording.speaker_name(scene[index].text)) }
+  }
+
+  claim every name in result {
+    any index in 0..scene.size {
+      speaks_at(scene, index) and name == wording.speaker_name(scene[index].text)
+    }
+  }
+
+  claim every name in result { result.count(other => other == name) == 1 }
+
   var names = List<Text>()
   for index, element in scene {
     if speaks_at(scene, index) { names.push_unique(wording.speaker_name(element.text)) }

@@ -33,6 +33,8 @@ fn encode_line(line: Line) -> Text {
   if is_misread { automatic_tag + line.text } else { line.text }
 }
 
+pub proof fn line_reads_back(line: Line) { claim decode_line(encode_line(line)) == line }
+
 fn decode_line(text: Str) -> Line {
   for kind in Kind.all {
     if text.strip_prefix(tag(kind)) is some(rest) { return Line { text: rest, chosen: kind } }
