@@ -14,10 +14,11 @@ pub table Foot | text: Str     | indent: Size {
 
 // How well a page would end. A page takes the highest rank that it has room for.
 pub table Quality | rank: Int {
-  clean           | 3  // between sentences, speeches or paragraphs, or at the end of the script
-  mid_sentence    | 2
-  empty_scene     | 1  // between two headings
-  stranding       | 0  // between a heading or a name and what it introduces
+  clean           | 4  // between sentences, speeches or paragraphs, or at the end of the script
+  mid_sentence    | 3
+  empty_scene     | 2  // between two headings
+  after_heading   | 1  // between a heading and its scene
+  after_name      | 0  // between a name and its speech
 }
 
 // A way to end a page in its row number `index`, which then stops at offset `end` of its line.
@@ -84,8 +85,9 @@ fn best_in_row(elements: [Element], row: Row, index: Size) -> Break {
   if kind is :heading | :speaker {
     quality: Quality = match next {
       none => :clean
+      _ if kind is :speaker => :after_name
       some(:heading) if ends_line => :empty_scene
-      else => :stranding
+      else => :after_heading
     }
 
     return Break { index, end: row.end, quality, foot: :continued }

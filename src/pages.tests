@@ -66,3 +66,7 @@ test "where there's nothing to keep a heading with, the page ends with a mark" {
   expect paged("INT. A\nINT. B\nINT. C\nRain.", 6)
     == ["INT. A||INT. B|(CONTINUED)", "INT. C||Rain."]
 }
+
+test "if blank lines push a speech off its heading's page, the name goes with it" {
+  expect paged("INT. BAR\n\n\n\nJON\nOne.\nTwo.", 6) == ["INT. BAR|(CONTINUED)", "JON|One.|Two."]
+}
