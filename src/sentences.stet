@@ -22,7 +22,8 @@ pub fn ends_at(text: Str, offset: Int) -> Bool {
 }
 
 fn is_between_sentences(before: Str, after: Str) -> Bool {
-  next = after.chars.first()
+  // Each side is cut short before it's read as characters, which takes time for all of them.
+  next = after.first_chars(1).chars.first()
   if next is some(c) and c.is_space() { return false }
 
   (words, spaces) = unicode.split_suffix_where(before, c => c.is_space())
@@ -30,7 +31,7 @@ fn is_between_sentences(before: Str, after: Str) -> Bool {
   if is_joined and next is some(c) and (is_closer(c) or is_wide_stop(c)) { return false }
 
   (sentence, closers) = unicode.split_suffix_where(words, is_closer)
-  stop = sentence.chars.last() else return false
+  stop = sentence.last_bytes(4).chars.last() else return false
   if is_wide_stop(stop) { return true }
   if is_joined or stop is not '.' | '!' | '?' | '…' { return false }
 

@@ -1,4 +1,5 @@
 // A Session runs the view with no terminal.
+import ./samples
 
 const up = "\x1b[A"
 const down = "\x1b[B"
@@ -118,4 +119,57 @@ test "Ctrl-O lists the scenes from the caret's, and Enter goes to one" {
   expect screen_after(typed + up + "\r").cursor == (0, 0)
   expect cursor_row(screen_after(typed + "x\x1b")) == "EXT. ROAD"
   expect screen_after("\x0f").text().contains("no scenes yet")
+}
+
+const all_keys: List<Text> = [
+  "\r",
+  "\r",
+  " ",
+  "\t",
+  shift_tab,
+  up,
+  down,
+  left,
+  "\x1b[C",
+  home,
+  end,
+  page_up,
+  "\x1b[6~",
+  "\x7f",
+  "\x1b[3~",
+  "\x14",
+  "\x1b3",
+  "\x1b5",
+  "\x1a",
+  "\x19",
+  "\x0f",
+  "MARA",
+  "j",
+  "int. ",
+  "(",
+  "Go. ",
+  "東",
+  "\u{301}",
+  "\x1b[200~\t\x0c\u{3000}a\r\n\x1b[201~",
+  "\x1b[200~word and word and word and word. \x1b[201~",
+]
+
+test "whatever keys are pressed near a page break, the caret stays in sight" (
+  choices: List<u8>,
+  is_tiny: Bool,
+) {
+  size = if is_tiny { (12, 8) } else { (80, 24) }
+  lines =
+    samples.lines("INT. BAR\n" + "Rain.\n".repeat(47) + "JON\nNo. Never again, not for anything.")
+  var app = App(lines), session = ui.Session.new(size)
+  for choice in choices {
+    session.send_keys(all_keys[choice % all_keys.size])
+    frame = session.render((edit provider) => with ui.View = edit provider {
+      show(edit app, "play.txt", true)
+    })
+
+    if app.scene_list is none and app.notice.is_empty() {
+      expect frame.cursor is some((x, y)) and 0 <= x < size.0 and 0 <= y < size.1 - 2
+    }
+  }
 }

@@ -1,0 +1,36 @@
+#!/bin/sh
+# Prints a script of a few thousand pages with the built program, and checks the pages' rules.
+set -e
+
+awk 'BEGIN {
+  for (scene = 1; scene <= 5000; scene++) {
+    printf "INT. ROOM %d - DAY\n\nRain falls.\n\n", scene
+    for (turn = 0; turn < 4; turn++) {
+      print (turn % 2 ? "JON" : "MARA")
+      for (sentence = 0; sentence <= (scene + turn) % 7; sentence++) printf "Here is line %d of it. ", ++count
+      printf "\n\n"
+    }
+  }
+}' > long.txt
+
+"$PROGRAM" long.txt --print pages > pages.txt
+"$PROGRAM" long.txt --print scenes > scenes.txt
+
+test "$(grep -c '^   MARA, JON$' scenes.txt)" = 5000
+test "$(grep -c '(MORE)' pages.txt)" -gt 100
+test "$(grep -c '(MORE)' pages.txt)" = "$(grep -c "(CONT'D)" pages.txt)"
+
+# Each page fits, and its last words end a sentence.
+awk 'BEGIN { RS = "\f" } {
+  rows = split($0, row, "\n") - 1
+  last = row[rows] ~ /\(MORE\)/ ? row[rows - 1] : row[rows]
+  if (rows > 56 || last !~ /(it|falls)\.$/) { print "page " NR " is wrong"; exit 1 }
+}' pages.txt
+
+# Without what pagination adds, the words are the script's.
+tr -d '\f' < pages.txt | grep -v -e '^$' -e '^ *[0-9]*\.$' -e '(MORE)' -e "(CONT'D)" | tr -s ' \n' '\n\n' > printed_words.txt
+tr -s ' \n' '\n\n' < long.txt | cmp - printed_words.txt
+
+# One paragraph of several megabytes takes no longer.
+awk 'BEGIN { print "MARA"; for (i = 0; i < 300000; i++) printf "On and on. " }' > monologue.txt
+test "$("$PROGRAM" monologue.txt --print pages | grep -c "MARA (CONT'D)")" -gt 1000
