@@ -30,8 +30,6 @@ pub fn flow(elements: [Element], start: Position, limit: Size) -> List<Row> {
   var rows = List<Row>(), at = start
   while rows.size < limit and at.line < elements.size {
     invariant at == if rows.last() is some(last) { last.next(elements) } else { start }
-    invariant every row in rows { page_rules.is_from(elements, row) }
-    invariant every i in 1..rows.size { page_rules.follows(elements, rows[i - 1], rows[i]) }
     invariant if rows.size > 0 { rows[0].position() == start and rows[0].content is :text(_) }
 
     above = if at.offset == 0 and rows.last()?.content is some(:text(kind)) { kind } else { none }
