@@ -11,4 +11,31 @@
 4. The printed script has every word that I wrote, once and in order, and nothing runs off the page.
 5. The page breaks that I see are the ones that get printed.
 6. The scene list names everyone who speaks in a scene, and nobody else.
-7. I never lose what I typed, and the editor never overwrites what somebody else saved.
+7. I never lose what I typed, and the editor never overwrites somebody else's changes to the script.
+
+## Other rules
+Types
+- A heading opens with INT, EXT, INT/EXT or I/E and a period or a space, in any case. Directly under a name or a direction, it has to be in capitals.
+- A speaker is a name of up to 38 columns with a line directly under it. It's in capitals, or is someone who has spoken earlier. It may have extensions such as `(V.O.)`, and doesn't end in a sentence's punctuation.
+- While a name is being typed, it's laid out as a speaker before it has any speech. If the caret moves away or the script is exported first, it becomes action, and the page breaks follow.
+- In dialogue, a line that's all in parentheses is a direction, and any other line that isn't a heading or a speaker is speech. Everything else is action.
+- Both halves of a split line keep its chosen type. Two lines of text with different chosen types can't be joined. A blank line's choice goes when the line does.
+
+Pages
+- A page is 60 columns by 54 rows, under its number and a blank line. A form feed separates printed pages.
+- Headings and names are shown in capitals. Spaces before a line are ignored, a tab is shown as a space, and other control characters as `?`.
+- A blank row is added between blocks where the writer left none. Blank lines at the top or bottom of a page aren't printed.
+- If a speech's first sentence doesn't fit, the speech moves to the next page. A direction stays with the words after it. Action breaks between sentences too, with no marks.
+- A period after a common title or an initial doesn't end a sentence, and nor does an ellipsis or a closing quote before a lower-case word.
+- A repeated name that's too long for one row is cut short. The screen leaves out the last page's `(CONTINUED)`.
+
+Suggestions and scenes
+- The likeliest speakers are the others in this scene's conversation, latest first, then known speakers whom its action names, then the rest. Whoever spoke last comes at the end, or after some action, before those who aren't in the scene.
+- A location is what's between a heading's opener and its last dash. The latest is offered first.
+- Suggestions appear only while typing at the end of a line, and only Tab accepts one. An accepted name that wouldn't be recognized is marked as a speaker.
+- The scene list ignores case and extensions. A name with only a direction doesn't speak. Speech before the first heading is listed under "Before the first scene".
+
+Files
+- Changes are saved within two seconds, and on any exit. A save writes UTF-8 with LF line ends, and a file that isn't UTF-8 is refused.
+- If someone else has changed the file, this editor's version goes to `NAME.copy-N.txt` in the working folder from then on. The same happens if the last save fails, and if even that fails, the script is printed. In those cases the exit code is 1.
+- An export replaces the earlier export of that name.
