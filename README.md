@@ -41,7 +41,7 @@ These are about how a script is divided into pages (`pages.paginate`), whenever 
 - The pages hold all of the script's text, once and in order, and none has too many rows.
 
 And elsewhere:
-- Recognition never overrules a type that you chose. Joining two lines keeps the choice of each that has text, or is refused. A line reads back from its tagged form with the same text and choice.
+- Recognition never overrules a type that you chose. The type worked out for two joined lines keeps the choice of each that has text, or the join is refused. A line reads back from its tagged form with the same text and choice.
 - A scene's speakers are exactly the names that have speech under them, once each. Finding the scenes and that speech, and comparing spellings of a name, are only tested.
 
 ## What's only tested

@@ -47,6 +47,10 @@ pub fn paginate(elements: [Element], height: Height) -> List<Page> {
   claim every i in 1..result.size { strands_nothing(result[i - 1]) }
 
   // A speech is marked on both pages exactly when it's split, and it's split between sentences.
+  claim if result.size > 0 {
+    result[0].continued_name is none and result[result.size - 1].foot is not some(:more)
+  }
+
   claim every i in 1..result.size {
     splits_speech(result[i - 1], result[i]) == (result[i - 1].foot is some(:more))
       and splits_speech(result[i - 1], result[i]) == (result[i].continued_name is not none)
@@ -78,10 +82,11 @@ pub fn paginate(elements: [Element], height: Height) -> List<Page> {
           == (page_rules.is_under_name(last_row(page))
             and elements.get(start.line)?.kind is some(:direction | :speech))
         and (if continued_name is some(name) { is_name_above(elements, last_row(page).line, name) })
+        and pages[0].continued_name is none
         and pages[0].rows[0].start == 0
         and are_blank(elements, 0, pages[0].rows[0].line)
     } else {
-      start.offset == 0 and are_blank(elements, 0, start.line)
+      continued_name is none and start.offset == 0 and are_blank(elements, 0, start.line)
     }
 
     page = fill_page(elements, start, continued_name, height)
