@@ -80,9 +80,10 @@ pub fn Row.column_of(self, elements: [Element], offset: Size) -> Int {
 // Returns the last place in this row that's at or before the column, or else the row's start.
 pub fn Row.place_at(self, elements: [Element], column: Int) -> Position {
   element = elements[@line]
-  var offset = @start, used = 0
+  var offset = @start, used = 0, has_text = false
   for character in unicode.graphemes(element.text[@start..@end]) {
-    if used > 0 or not script.is_blank(character) { used += wrap.width(character) }
+    has_text = has_text or not script.is_blank(character)
+    if has_text { used += wrap.width(character) }
 
     // Where a line wraps, the end of one row is the start of the next.
     is_in_next_row = offset + character.size == @end and @end < element.text.size
