@@ -51,6 +51,11 @@ pub fn App.new(take lines: List<Line>) -> App {
 }
 
 pub fn App.run(edit self, command: Command) {
+  claim if command is :move(_) | :next_suggestion { @document.lines == old @document.lines }
+  claim if command is :accept_suggestion {
+    script.keeps_choices(old @document.lines, @document.lines)
+  }
+
   is_vertical = command is :move(:rows(_))
   @goal_column = if is_vertical { @column() } else { none }
   @notice.clear()

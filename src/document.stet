@@ -18,6 +18,11 @@ pub type Document {
 // A change that replaces the lines from `first` to `end`, and then puts the caret somewhere.
 data Splice { first: Size, end: Size, lines: List<Line>, caret: Position }
 
+// `after` is `before` with `lines` in place of those from `first` to `end`.
+spec fn is_replaced(before: [Line], first: Int, end: Int, lines: [Line], after: [Line]) -> Bool {
+  0 <= first <= end <= before.size and after == before[..first] + lines + before[end..]
+}
+
 // Two lines can't be joined, because one would lose the type that was chosen for it.
 pub data ChoicesDiffer {}
 
@@ -65,6 +70,13 @@ pub fn Document.after_caret(self) -> Position? {
 
 // Types or pastes text at the caret. It may have line breaks.
 pub fn Document.insert(edit self, text: Str) {
+  spec at = old @caret
+  spec was = (old @lines)[at.line]
+  claim if not script.is_blank(was.text[..at.offset]) { @lines[at.line].chosen == was.chosen }
+  claim if not script.is_blank(was.text[at.offset..]) { @lines[@caret.line].chosen == was.chosen }
+  claim if @caret.line == at.line { @lines[at.line].chosen == was.chosen }
+  claim is_replaced(old @lines, at.line, at.line + 1, @lines[at.line..@caret.line + 1], @lines)
+
   Position { line, offset } = @caret
   current = @current_line()
   var lines = script.split_lines(text).map(piece => Line { text: piece })
@@ -98,6 +110,17 @@ pub fn Document.delete_forward(edit self) {
 }
 
 fn Document.delete(edit self, start: Position, end: Position) {
+  claim if fails { identical(self, old self) }
+  claim if succeeds {
+    is_replaced(old @lines, start.line, end.line + 1, [@lines[start.line]], @lines)
+  }
+
+  claim every line in [(old @lines)[start.line], (old @lines)[end.line]] {
+    if succeeds and line.chosen is not none and not script.is_blank(line.text) {
+      @lines[start.line].chosen == line.chosen
+    }
+  }
+
   (first, last) = (@lines[start.line], @lines[end.line])
   text = first.text[..start.offset] + last.text[end.offset..]
   line = Line { text, chosen: joined_choice(first, last) }
@@ -158,6 +181,10 @@ pub fn Document.redo(edit self) {
 
 // Returns the splice that takes this one back.
 fn Document.apply(edit self, splice: Splice) -> Splice {
+  claim is_replaced(old @lines, splice.first, splice.end, splice.lines, @lines)
+  claim is_replaced(@lines, result.first, result.end, result.lines, old @lines)
+  claim @caret == splice.caret and result.caret == old @caret
+
   rest = @lines.split_off(splice.end)
   removed = @lines.split_off(splice.first)
   @lines.extend(splice.lines)

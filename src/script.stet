@@ -21,6 +21,13 @@ pub fn Kind.is_dialogue(self) -> Bool { self is :speaker | :direction | :speech 
 // `chosen` is its type, if the writer has set that by hand.
 pub data Line { text: Text, chosen: Kind? = none }
 
+// Every line that had a chosen type has it still.
+pub spec fn keeps_choices(before: [Line], after: [Line]) -> Bool {
+  after.size == before.size and every index, line in before {
+    if line.chosen is not none { after[index].chosen == line.chosen }
+  }
+}
+
 // A line whose type has been decided. A blank one has the type that plain words there would get.
 pub data Element { text: Text, kind: Kind }
 

@@ -9,6 +9,9 @@ pub data Suggestion { kind: Kind, line: Text, added: Size }
 
 // Returns the line once this is accepted. A name that doesn't look like one is marked as a speaker.
 pub fn Suggestion.applied_to(self, current: Line) -> Line {
+  claim result.text == @line
+  claim if current.chosen is not none { result.chosen == current.chosen }
+
   needs_choice =
     @kind is :speaker and not (wording.has_name_shape(@line) and wording.is_in_capitals(@line))
   Line { text: @line, chosen: current.chosen else (if needs_choice { Kind.speaker } else { none }) }
