@@ -44,6 +44,10 @@ pub type App {
   // The column that a run of Up and Down keeps to, across shorter rows.
   goal_column: Int? = none,
 }
+  claim every method {
+    @document.revision > old @document.revision
+      or (@document.revision == old @document.revision and @document.lines == old @document.lines)
+  }
 
 pub fn App.new(take lines: List<Line>) -> App {
   document = Document(lines)

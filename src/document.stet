@@ -14,6 +14,10 @@ pub type Document {
   // Whether the last thing done was to type part of a word.
   is_in_word: Bool = false,
 }
+  // Saving relies on this: two versions of a document with the same revision have the same lines.
+  claim every method {
+    @revision > old @revision or (@revision == old @revision and @lines == old @lines)
+  }
 
 // A change that replaces the lines from `first` to `end`, and then puts the caret somewhere.
 data Splice { first: Size, end: Size, lines: List<Line>, caret: Position }
@@ -28,6 +32,8 @@ pub data ChoicesDiffer {}
 
 // The caret starts at the end, where the writing goes on.
 pub fn Document.new(take lines: List<Line>) -> Document {
+  claim result.revision == 0 and (result.lines == old lines or (old lines).is_empty())
+
   if lines.is_empty() { lines.push(Line { text: "" }) }
   caret = end_of(lines, lines.size - 1)
   Document { lines, caret }

@@ -7,8 +7,11 @@ import server/scenarios {
 
 const ctrl_c = "\x03"
 const ctrl_e = "\x05"
+const ctrl_o = "\x0f"
 const ctrl_q = "\x11"
 const ctrl_s = "\x13"
+const ctrl_y = "\x19"
+const ctrl_z = "\x1a"
 
 fn screen(editor: HostProcess) -> Text {
   var pane = tui.Pane.new(80, 24, 0)
@@ -58,6 +61,41 @@ test "typing is saved by itself, and outlasts a power cut" with scenarios {
     scenarios.wait(3s)
     scenarios.power_loss()
     expect read_file("play.txt") == "Rain.\n"
+  })
+}
+
+test "every kind of change is saved by itself, even just after a save" with scenarios {
+  scenarios.run(main, autostart: false, () => {
+    write_file("play.txt", "INT. BAR\n")
+    editor = open_editor()
+    for (keys, last_line) in [
+      ("\rext. b", "ext. b"),
+      ("\t", "EXT. BAR"),
+      (ctrl_z, "ext. b"),
+      (ctrl_y, "EXT. BAR"),
+      ("\x1b2", "[action] EXT. BAR"),
+      ("\x7f", "[action] EXT. BA"),
+      ("Y{ctrl_o}", "[action] EXT. BAY"),  // The scene list stays open.
+    ] {
+      editor.type_text(keys)
+      scenarios.wait(2100ms)
+      expect read_file("play.txt") == "INT. BAR\n{last_line}\n"
+    }
+
+    expect screen(editor).contains("Who speaks") and quit(editor) == 0
+  })
+}
+
+test "typing without a pause doesn't put off saving" with scenarios {
+  scenarios.run(main, autostart: false, () => {
+    editor = open_editor()
+    for typed in 1..=20 {
+      editor.type_text("x")
+      scenarios.wait(550ms)
+      expect (read_file("play.txt") else "").count("x") >= typed - 3
+    }
+
+    expect quit(editor) == 0
   })
 }
 
