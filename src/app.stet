@@ -1,6 +1,7 @@
 // The editor's state, and what the writer can do to it. There are no ports here.
 import ./document { Document }
 import ./layout { Layout }
+import ./recognize
 import ./scenes { Scene }
 import ./script { Kind, Line, Position }
 import ./suggest { Suggestion }
@@ -35,8 +36,8 @@ pub type App {
   pub readonly layout: Frozen<Layout>,
   // The first is the one that Tab accepts. There are none unless the writer is typing.
   pub readonly suggestions: List<Suggestion> = [],
-  // Whether the layout allows for a line that's still being typed.
-  is_typing: Bool = false,
+  // Whether the layout allows for a line that's still being typed. If not, it's the printed one.
+  pub readonly is_typing: Bool = false,
   // This is none unless the list is open.
   pub scene_list: SceneList? = none,
   // A message for the writer, which is shown until their next command.
@@ -44,17 +45,27 @@ pub type App {
   // The column that a run of Up and Down keeps to, across shorter rows.
   goal_column: Int? = none,
 }
+  // The layout is never out of date.
+  claim @layout.value == Layout(@document.lines, typed_line(@document, @is_typing))
+  claim @layout.elements == recognize.elements(@document.lines, typed_line(@document, @is_typing))
   claim every method {
     @document.revision > old @document.revision
       or (@document.revision == old @document.revision and @document.lines == old @document.lines)
   }
 
+spec fn typed_line(edited: Document, is_typing: Bool) -> Size? {
+  if is_typing { edited.caret.line } else { none }
+}
+
 pub fn App.new(take lines: List<Line>) -> App {
+  claim not result.is_typing
+
   document = Document(lines)
   App { layout: Frozen.of(Layout(document.lines, none)), document }
 }
 
 pub fn App.run(edit self, command: Command) {
+  claim if command is :move(_) { not @is_typing }
   claim if command is :move(_) | :next_suggestion { @document.lines == old @document.lines }
   claim if command is :accept_suggestion {
     script.keeps_choices(old @document.lines, @document.lines)
@@ -63,18 +74,25 @@ pub fn App.run(edit self, command: Command) {
   is_vertical = command is :move(:rows(_))
   @goal_column = if is_vertical { @column() } else { none }
   @notice.clear()
-  @apply(command) catch document.ChoicesDiffer(_) {
-    @notice = "Not joined: you chose different types for these lines."
-  }
-
   match command {
-    :move(_) => @stop_typing()
-    :next_suggestion if not @suggestions.is_empty() => {}
-    else => @go_on_typing()
+    :move(motion) => @move(motion)
+    :next_suggestion if not @suggestions.is_empty() => @suggestions.push(@suggestions.remove(0))
+    else => @go_on_typing(command)
   }
 }
 
-fn App.go_on_typing(edit self) {
+fn App.move(edit self, motion: Motion) {
+  // The motion is over the rows that the writer sees, so it comes before they're laid out again.
+  destination = @destination(motion)
+  @stop_typing()
+  if destination is some(place) { @document.move_to(place) }
+}
+
+fn App.go_on_typing(edit self, command: Command) {
+  apply(edit @document, command, @suggestions) catch document.ChoicesDiffer(_) {
+    @notice = "Not joined: you chose different types for these lines."
+  }
+
   @is_typing = true
   @layout = Frozen.of(Layout(@document.lines, @document.caret.line))
   @suggestions = suggest.at(@layout.elements, @document.current_line(), @document.caret)
@@ -82,6 +100,8 @@ fn App.go_on_typing(edit self) {
 
 // Lays the script out as it will be printed, where a name that has no speech yet is just action.
 pub fn App.stop_typing(edit self) {
+  claim not @is_typing and identical(@document, old @document)
+
   if not @is_typing { return }
   @is_typing = false
   @layout = Frozen.of(Layout(@document.lines, none))
@@ -90,6 +110,8 @@ pub fn App.stop_typing(edit self) {
 
 // Opens the list at the caret's scene.
 pub fn App.open_scene_list(edit self) {
+  claim not @is_typing and identical(@document, old @document)
+
   @stop_typing()
   all_scenes = scenes.list(@layout.elements)
   if all_scenes.is_empty() {
@@ -106,20 +128,19 @@ pub fn App.go_to_selected_scene(edit self) {
   @run(:move(:line(list.scenes[list.selected].line)))
 }
 
-fn App.apply(edit self, command: Command) {
+fn apply(edit edited: Document, command: Command, suggestions: [Suggestion]) {
   match command {
-    :insert(text) => @document.insert(text)
-    :delete_backward => @document.delete_backward()
-    :delete_forward => @document.delete_forward()
-    :move(motion) => if @destination(motion) is some(place) { @document.move_to(place) }
-    :undo => @document.undo()
-    :redo => @document.redo()
-    :choose(kind) => @document.choose(kind)
-    :choose_next => @document.choose(next_choice(@document.current_line().chosen))
-    :accept_suggestion => if @suggestions.first() is some(first) {
-      @document.rewrite_line(first.applied_to(@document.current_line()))
+    :insert(text) => edited.insert(text)
+    :delete_backward => edited.delete_backward()
+    :delete_forward => edited.delete_forward()
+    :undo => edited.undo()
+    :redo => edited.redo()
+    :choose(kind) => edited.choose(kind)
+    :choose_next => edited.choose(next_choice(edited.current_line().chosen))
+    :accept_suggestion => if suggestions.first() is some(first) {
+      edited.rewrite_line(first.applied_to(edited.current_line()))
     }
-    :next_suggestion => if not @suggestions.is_empty() { @suggestions.push(@suggestions.remove(0)) }
+    :move(_) | :next_suggestion => {}
   }
 }
 

@@ -16,6 +16,8 @@ pub type Layout {
 }
 
 pub fn Layout.new(lines: [Line], typing: Size?) -> Layout {
+  claim result.elements == recognize.elements(lines, typing)
+
   var layout = Layout { elements: recognize.elements(lines, typing) }, next_line = 0
   all_pages = pages.paginate(layout.elements, pages.standard_height)
   for index, page in all_pages {

@@ -64,6 +64,8 @@ fn render(output: Output, elements: [Element]) -> Text {
 
 // Writes each output to a file in the working folder.
 fn export(edit app: App, stem: Str) {
+  claim before render(_, elements) { elements == recognize.elements(old app.document.lines) }
+
   app.stop_typing()
   var written = List<Text>()
   for output in Output.all {

@@ -1,4 +1,5 @@
 // A Session runs the view with no terminal.
+import ./recognize
 import ./samples
 
 const up = "\x1b[A"
@@ -172,4 +173,78 @@ test "whatever keys are pressed near a page break, the caret stays in sight" (
       expect frame.cursor is some((x, y)) and 0 <= x < size.0 and 0 <= y < size.1 - 2
     }
   }
+}
+
+fn without_blank_ends(rows: [Text]) -> List<Text> {
+  first = rows.find_where(row => not row.is_empty()) else return []
+  last = rows.find_last_where(row => not row.is_empty()) else return []
+  copy rows[first..last + 1]
+}
+
+// Returns the rows of each page, read from a screen that's tall enough for the whole script. Blank
+// rows count, except before the first page and after each, where the caret can go but nothing is
+// printed.
+fn pages_on_screen(app: App) -> List<List<Text>> {
+  // Spaces can take the caret past the page's edge, and it mustn't scroll.
+  margin = app.layout.column_of(app.document.caret)
+  var frame = Frame.new((61 + 2 * margin, 2 * app.layout.rows.size))
+  draw_script(edit frame, app)
+  var sheets: List<List<Text>> = [[]]
+  for whole_row in frame.text().lines() {
+    row = whole_row[whole_row.first_chars(margin).size..]
+    if row == page_rule(sheets.size + 1) {
+      sheets.push([])
+    } else {
+      expect sheets.size == 1 or not row.is_blank() or not sheets[sheets.size - 1].is_empty()
+      sheets[sheets.size - 1].push(row.trim_end())
+    }
+  }
+
+  sheets.map(sheet => without_blank_ends(sheet))
+}
+
+// Returns the rows of each page as --print gives them, without its number or the last (CONTINUED).
+fn pages_in_print(app: App) -> List<List<Text>> {
+  output = printing.print_script(recognize.elements(app.document.lines))
+  var sheets = output.split('\x0c').map(sheet => sheet.lines()[2..].map(row => copy row))
+  edit last = sheets[sheets.size - 1]
+  if last[last.size - 1].trim() == "(CONTINUED)" { _ = last.pop() }
+  sheets
+}
+
+const ways_to_stop_typing: List<Text> = [left, "\x1b[C", up, down, home, "\x1b[1;5F", "\x0f"]
+
+// Returns the editor after these keys are typed at the end of a scene of so many rows.
+fn app_after(rows: Size, typed: Str) -> App {
+  var app = App(samples.lines("INT. BAR\n\nRain.\n\n\n" + "Wind.\n".repeat(rows - 5)))
+  var session = ui.Session.new((80, 24))
+  session.send_keys(typed)
+  _ = session.render((edit provider) => with ui.View = edit provider {
+    show(edit app, "play.txt", true)
+  })
+
+  app
+}
+
+test "a name that's left without a speech goes back to the page that it's printed on" {
+  typed = "MARA{each("", "\r")}"
+  expect app_after(53, typed).layout.page_count() == 2
+
+  app = app_after(53, typed + each(ways_to_stop_typing))
+  expect pages_on_screen(app) == pages_in_print(app) and app.layout.page_count() == 1
+}
+
+test "after any keys near a page break, the screen's pages are the printed ones" (
+  choices: List<u8>,
+  slack: u8,
+  stop: u8,
+) {
+  typed = choices.map(choice => copy all_keys[choice % all_keys.size]).join("")
+  app = app_after(
+    53 - slack % 6,
+    "JON\rNo. Never again, not for anything. Go.\rMARA"
+      + typed
+      + ways_to_stop_typing[stop % ways_to_stop_typing.size],
+  )
+  expect pages_on_screen(app) == pages_in_print(app)
 }
