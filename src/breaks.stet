@@ -1,6 +1,7 @@
 // Where a page may end, and which of those places is best.
 import ./page_rules {
-  ends_sentence, has_no_sentence_end, is_body, is_from, is_heading_or_name, is_under_name,
+  could_be_last, ends_sentence, has_clean_stop, has_no_sentence_end, is_body, is_from,
+  is_heading_or_name, is_in_mid_speech, is_under_name, stops_cleanly,
 }
 import ./rows { Row }
 import ./script { Element, Kind }
@@ -38,6 +39,7 @@ pub spec fn is_break_in(elements: [Element], row: Row, place: Break) -> Bool {
     and (place.quality is :clean | :mid_sentence)
       == (is_body(row) or kind_after(elements, kept) is none)
     and (if splits_speech and place.quality is :clean { ends_sentence(elements, row, place.end) })
+    and (if place.quality is :clean { stops_cleanly(elements, kept) })
     and is_no_worse_than(elements, row, place)
 }
 
@@ -47,12 +49,28 @@ pub spec fn is_no_worse_than(elements: [Element], row: Row, place: Break) -> Boo
     and (place.quality is :clean or has_no_sentence_end(elements, row))
 }
 
+// The page can't end in row number `index`, or it ends better at this earlier break.
+pub spec fn is_better_than(
+  elements: [Element],
+  row: Row,
+  index: Int,
+  room: Int,
+  place: Break,
+) -> Bool {
+  if could_be_last(elements, row, index, room) {
+    place.quality is :clean and not has_clean_stop(elements, row)
+  }
+}
+
 // Returns the best place to end a page that has these rows, the first of which has text.
 pub fn choose(elements: [Element], page: [Row], room: Size) -> Break {
   proved require every row in page { is_from(elements, row) }
   claim result.index < page.size and page[result.index].content is :text(_) and result.fits(room)
   claim is_break_in(elements, page[result.index], result)
   claim every row in page[..result.index] { is_no_worse_than(elements, row, result) }
+  claim every i in result.index + 1..page.size {
+    is_better_than(elements, page[i], i, room, result)
+  }
 
   var best: Break? = none
   for index in reverse 0..page.size {
@@ -60,8 +78,18 @@ pub fn choose(elements: [Element], page: [Row], room: Size) -> Break {
       index <= later.index < page.size
         and page[later.index].content is :text(_)
         and later.fits(room)
+        and later.quality is not :clean
         and is_break_in(elements, page[later.index], later)
         and every i in index..later.index { is_no_worse_than(elements, page[i], later) }
+    }
+
+    invariant every i in index..page.size {
+      if could_be_last(elements, page[i], i, room) {
+        not has_clean_stop(elements, page[i])
+          and best is some(later)
+          and later.quality is :mid_sentence
+          and i <= later.index
+      }
     }
 
     if page[index].content is not :text(_) { continue }
@@ -78,6 +106,10 @@ pub fn choose(elements: [Element], page: [Row], room: Size) -> Break {
 fn best_in_row(elements: [Element], row: Row, index: Size) -> Break {
   proved require is_from(elements, row) and row.content is :text(_)
   claim result.index == index and is_break_in(elements, row, result)
+  claim if is_body(row) {
+    (result.foot is not none) == is_in_mid_speech(elements, row)
+      and (if has_clean_stop(elements, row) { result.quality is :clean })
+  }
 
   Element { text, kind } = elements[row.line]
   next = kind_after(elements, row)

@@ -1,5 +1,6 @@
 // What a page has to be like, in the terms that `pages.paginate` is proved against. None of this is
 // built into the program.
+import ./breaks
 import ./pages { Page }
 import ./rows { Row }
 import ./script { Element }
@@ -45,6 +46,73 @@ pub spec fn has_no_sentence_end(elements: [Element], row: Row) -> Bool {
 pub spec fn keeps_sentences_whole(elements: [Element], page: Page) -> Bool {
   ends_sentence(elements, last_row(page), last_row(page).end)
     or every row in page.rows { has_no_sentence_end(elements, row) }
+}
+
+// A page that stopped after this row would split a speech.
+pub spec fn is_in_mid_speech(elements: [Element], row: Row) -> Bool {
+  is_under_name(row) and breaks.kind_after(elements, row) is some(:direction | :speech)
+}
+
+// Row number `index` is action or dialogue that fits on the page, with a (MORE) if it needs one.
+pub spec fn could_be_last(elements: [Element], row: Row, index: Int, room: Int) -> Bool {
+  is_body(row) and index + (if is_in_mid_speech(elements, row) { 1 } else { 0 }) < room
+}
+
+// The row ends a paragraph of action, or a whole speech.
+pub spec fn ends_block(elements: [Element], row: Row) -> Bool {
+  is_body(row) and row.end == elements[row.line].text.size and not is_in_mid_speech(elements, row)
+}
+
+pub spec fn has_clean_stop(elements: [Element], row: Row) -> Bool {
+  ends_block(elements, row) or not has_no_sentence_end(elements, row)
+}
+
+pub spec fn stops_cleanly(elements: [Element], row: Row) -> Bool {
+  ends_block(elements, row)
+    or ends_sentence(elements, row, row.end)
+    or breaks.kind_after(elements, row) is none
+}
+
+// The page leaves off a row that it has room for only to stop cleanly, which it can't do in that
+// row. So if it stops at a heading or a name, or inside a sentence, nothing more would have fitted.
+pub spec fn is_filled(elements: [Element], page: Page, height: Int) -> Bool {
+  every i in page.rows.size..page.uncut.size {
+    if could_be_last(elements, page.uncut[i], i, room_on(page, height)) {
+      stops_cleanly(elements, last_row(page)) and not has_clean_stop(elements, page.uncut[i])
+    }
+  }
+}
+
+pub spec fn room_on(page: Page, height: Int) -> Int {
+  if page.continued_name is none { height } else { height - 1 }
+}
+
+// The page's uncut rows are its own, and then all the others that it has room for.
+pub spec fn is_cut_from_full_page(elements: [Element], page: Page, height: Int) -> Bool {
+  last = page.rows.size - 1
+  0 <= last < page.uncut.size
+    and page.rows[..last] == page.uncut[..last]
+    and page.rows[last] == Row { ..page.uncut[last], end: page.rows[last].end }
+    and takes_all_room(elements, page.uncut, room_on(page, height))
+}
+
+// The rows go on until the room or the script runs out, and none is spent on a needless space.
+pub spec fn takes_all_room(elements: [Element], page: [Row], room: Int) -> Bool {
+  page.size > 0
+    and are_in_order(elements, page)
+    and (page.size == room or ends_script(elements, page[page.size - 1]))
+    and every i in 1..page.size { is_needed(elements, page[i - 1], page[i]) }
+}
+
+// A blank line takes one row. A gap goes only between two lines of text, and never in a speech.
+pub spec fn is_needed(elements: [Element], above: Row, row: Row) -> Bool {
+  match row.content {
+    :text(_) => true
+    :blank => row.end == elements[row.line].text.size
+    :gap => above.content is :text(kind)
+      and row.start == 0
+      and not (kind.is_dialogue() and elements[row.line].kind.is_under_name())
+  }
 }
 
 // The row is part of a line, and has that line's type unless it's blank or a gap.

@@ -1,8 +1,9 @@
 // Divides a script into pages.
 import ./breaks { Foot }
 import ./page_rules {
-  are_blank, are_in_order, ends_script, fits, follows, is_heading_or_name, is_name_above,
-  keeps_sentences_whole, last_row, splits_speech, strands_nothing,
+  are_blank, are_in_order, ends_script, fits, follows, is_cut_from_full_page, is_filled,
+  is_heading_or_name, is_name_above, keeps_sentences_whole, last_row, splits_speech,
+  strands_nothing,
 }
 import ./rows { Row }
 import ./script { Element, Position }
@@ -20,6 +21,8 @@ pub data Page {
   // These begin and end with text. Blank lines between two pages aren't on either.
   rows: List<Row>,
   foot: Foot?,
+  // The rows that the page would have if it could stop anywhere.
+  uncut: ProofOnly<List<Row>>,
 }
 
 pub fn paginate(elements: [Element], height: Height) -> List<Page> {
@@ -45,6 +48,11 @@ pub fn paginate(elements: [Element], height: Height) -> List<Page> {
   }
 
   claim every i in 1..result.size { strands_nothing(result[i - 1]) }
+
+  // No page stops sooner than it has to.
+  claim every page in result {
+    is_cut_from_full_page(elements, page, height) and is_filled(elements, page, height)
+  }
 
   // A speech is marked on both pages exactly when it's split, and it's split between sentences.
   claim if result.size > 0 {
@@ -116,13 +124,15 @@ fn fill_page(
     == (page_rules.is_under_name(last_row(result))
       and breaks.kind_after(elements, last_row(result)) is some(:direction | :speech))
   claim if result.foot is some(:more) { keeps_sentences_whole(elements, result) }
+  claim is_cut_from_full_page(elements, result, height) and is_filled(elements, result, height)
 
   room = if continued_name is none { height } else { height - 1 }
   var filled = rows.flow(elements, start, room)
   chosen = breaks.choose(elements, filled, room)
+  spec uncut = filled
   filled.truncate(chosen.index + 1)
   filled[chosen.index].end = chosen.end
-  Page { continued_name, rows: filled, foot: chosen.foot }
+  Page { continued_name, rows: filled, foot: chosen.foot, uncut: proof_only(uncut) }
 }
 
 // Returns the name over the speech that this line is part of, or "" if there's none.

@@ -70,3 +70,9 @@ test "where there's nothing to keep a heading with, the page ends with a mark" {
 test "if blank lines push a speech off its heading's page, the name goes with it" {
   expect paged("INT. BAR\n\n\n\nJON\nOne.\nTwo.", 6) == ["INT. BAR|(CONTINUED)", "JON|One.|Two."]
 }
+
+test "a heading stays on its page with as little of its scene as can be" {
+  expect paged("INT. BAR\nRain.\nWind.", 3) == ["INT. BAR||Rain.", "Wind."]
+  expect paged("INT. BAR\nMARA\nGo.\n\nRain.", 4) == ["INT. BAR||MARA|Go.", "Rain."]
+  expect paged("INT. BAR\nMARA\nand\nso\non", 5) == ["INT. BAR||MARA|and|(MORE)", "<MARA>|so|on"]
+}

@@ -24,7 +24,7 @@ pub fn Row.next(self, elements: [Element]) -> Position {
 pub fn flow(elements: [Element], start: Position, limit: Size) -> List<Row> {
   proved require start.line < elements.size and start.offset <= elements[start.line].text.size
   proved require limit > 0 and not elements[start.line].is_blank()
-  claim 0 < result.size <= limit and page_rules.are_in_order(elements, result)
+  claim 0 < result.size <= limit and page_rules.takes_all_room(elements, result, limit)
   claim result[0].position() == start and result[0].content is :text(_)
 
   var rows = List<Row>(), at = start
