@@ -1,4 +1,6 @@
+import ./recognize
 import ./samples
+import ./script { Line }
 
 fn reported(text: Str) -> Text { report(samples.elements(text)) }
 
@@ -22,4 +24,79 @@ test "being named, or having only a direction, isn't speaking" {
 test "an opening is listed only if someone speaks in it" {
   expect reported("VOICE\nListen.") == "Before the first scene\n   VOICE\n"
   expect reported("FADE IN:").is_empty() and reported("").is_empty()
+}
+
+// The test below writes a script whose scenes and speakers it knows, and reads only the report.
+
+type Person = mara | elodie | doctor
+type Spelling = capitals | extension | marked_by_hand
+type Heading = typed | marked_by_hand
+type Turn = speech | direction_then_speech | direction_only | speech_after_blank_line
+
+type Passage =
+  | scene(Heading)
+  | turn(Person, Spelling, Turn)
+  | mention(Person)
+  | unsaid_name(Person)
+  | action_like_heading
+  | blank_heading
+
+table name_of(person: Person) -> Str {
+  :mara   => "MARA"
+  :elodie => "ÉLODIE"
+  :doctor => "DR. O'HARA"
+}
+
+table loose_name_of(person: Person) -> Str {
+  :mara   => " mara "
+  :elodie => "e\u{301}lodie"
+  :doctor => "Dr.  O'Hara (cont'd)"
+}
+
+fn name_line(person: Person, spelling: Spelling) -> Line {
+  match spelling {
+    :capitals => Line { text: name_of(person) }
+    :extension => Line { text: "{name_of(person)} (V.O.)" }
+    :marked_by_hand => Line { text: loose_name_of(person), chosen: :speaker }
+  }
+}
+
+fn lines_of(passage: Passage) -> List<Line> {
+  match passage {
+    :scene(:typed) => [Line { text: "int. bar" }]
+    :scene(:marked_by_hand) => [Line { text: "Later", chosen: :heading }]
+    :mention(person) => [Line { text: "{name_of(person)} waits." }]
+    :unsaid_name(person) => [Line { text: name_of(person), chosen: :speaker }]
+    :action_like_heading => [Line { text: "INT. BAR", chosen: :action }]
+    :blank_heading => [Line { text: " ", chosen: :heading }]
+    :turn(person, spelling, turn) => [name_line(person, spelling)] + match turn {
+      :speech => samples.lines("Go.")
+      :direction_then_speech => samples.lines("(low)\n(slowly)\nGo.")
+      :direction_only => samples.lines("(nods)")
+      :speech_after_blank_line => samples.lines("(low)\n") + [Line { text: "GO", chosen: :speech }]
+    }
+  }
+}
+
+test "the report names those who were given words in each scene" (passages: List<Passage>) {
+  var lines = List<Line>(), titles: List<Text> = ["Before the first scene"]
+  var casts: List<List<Text>> = [[]]
+  for passage in passages {
+    lines.append(lines_of(passage) + [Line { text: "" }])
+    if passage is :scene(heading) {
+      titles.push("{titles.size}. {if heading is :typed { "INT. BAR" } else { "LATER" }}")
+      casts.push([])
+    } else if passage is :turn(person, _, turn) and turn is not :direction_only {
+      casts[casts.size - 1].push_unique(name_of(person))
+    }
+  }
+
+  var expected = ""
+  for number, cast in casts {
+    if number == 0 and cast.is_empty() { continue }
+    names = if cast.is_empty() { "(nobody speaks)" } else { cast.join(", ") }
+    expected.add("{titles[number]}\n   {names}\n")
+  }
+
+  expect report(recognize.elements(lines)) == expected
 }
