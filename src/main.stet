@@ -36,7 +36,7 @@ fn show(edit state: State) {
   is_saved = state.store.is_saved(state.app.document)
   view.show(edit state.app, state.store.name, is_saved)
   if ui.is_pressed(:char('s'), mods: :ctrl) { save(edit state) }
-  if ui.is_pressed(:char('e'), mods: :ctrl) { export(edit state.app, state.store.stem) }
+  if ui.is_pressed(:char('e'), mods: :ctrl) { export(edit state.app, state.store) }
   if not is_saved and ui.every("save", save_interval) { save(edit state) }
 }
 
@@ -63,15 +63,20 @@ fn render(output: Output, elements: [Element]) -> Text {
 }
 
 // Writes each output to a file in the working folder.
-fn export(edit app: App, stem: Str) {
+fn export(edit app: App, store: Store) {
   claim before render(_, elements) { elements == recognize.elements(old app.document.lines) }
 
   app.stop_typing()
   var written = List<Text>()
   for output in Output.all {
-    name = "{stem}.{output.name}.txt"
-    io.save("./{name}", render(output, app.layout.elements)) catch e {
+    name = "{store.stem}.{output.name}.txt"
+    is_written = store.export(name, render(output, app.layout.elements)) catch e {
       app.notice = "Not exported: {e}"
+      return
+    }
+
+    if not is_written {
+      app.notice = "Not exported: {name} is the script itself."
       return
     }
 

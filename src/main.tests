@@ -1,4 +1,5 @@
 // These tests run the real main on a simulated machine, where waiting takes no time.
+import file_details
 import unix
 import extra/tui
 import server/scenarios {
@@ -180,6 +181,29 @@ test "Ctrl-E writes the pages and the scene list, and --print gives the same" wi
       expect read_file("play.{name}.txt") == expected
       expect run_command("play.txt --print {name}") == scenarios.CommandResult { stdout: expected }
     }
+  })
+}
+
+test "an export never replaces the script, even through a link" with scenarios {
+  scenarios.run(main, autostart: false, () => {
+    write_file("play.pages.txt", "[speech] Go.\n")
+    scenarios.main_host().edit_disk(disk => with Fs, Disk, FileInfo, FileControl = edit disk {
+      file_details.make_symlink("play.pages.txt", "play.txt") catch e { panic("{e}") }
+    })
+
+    editor = open_editor()
+
+    // Once this editor has moved to a copy, the script has somebody else's work in it.
+    expected = if each(false, true) {
+      write_file("play.pages.txt", "Theirs.\n")
+      press(editor, "x{ctrl_s}", "Someone else")
+      "Theirs.\n"
+    } else {
+      "[speech] Go.\n"
+    }
+
+    press(editor, ctrl_e, "Not exported: play.pages.txt is the script itself")
+    expect read_file("play.pages.txt") == expected and quit(editor) is not none
   })
 }
 

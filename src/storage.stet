@@ -8,6 +8,8 @@ import ./script_file
 const lock_wait = 2s
 
 pub type Store {
+  // The file that was opened.
+  original: Path,
   // The file that's saved to, and its name. After a conflict, that's a copy.
   path: Path,
   pub readonly name: Text,
@@ -33,7 +35,7 @@ pub fn open(take path: Path) -> (Store, List<Line>) {
   }
 
   lines = script_file.decode(text)
-  (Store { name, stem, contents: Frozen.of(text), path }, lines)
+  (Store { name, stem, contents: Frozen.of(text), original: path, path }, lines)
 }
 
 pub fn Store.is_saved(self, document: Document) -> Bool { document.revision == @saved_revision }
@@ -68,4 +70,12 @@ pub fn Store.save_copy(edit self, document: Document) {
     (@contents, @saved_revision) = (Frozen.of(text), document.revision)
     return
   }
+}
+
+// Writes an output to the working folder, in place of any earlier one. Returns false, and writes
+// nothing, if a link makes that the script's own file.
+pub fn Store.export(self, name: Str, text: Str) -> Bool {
+  if io.is_same_file("./{name}", @original) { return false }
+  io.save("./{name}", text)
+  true
 }
