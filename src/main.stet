@@ -30,6 +30,9 @@ const time_to_stop = 5s
 const save_interval = 2s
 const not_saved = "Not saved: "
 
+// Nothing else writes a file, so nothing can go round the checks that these make.
+claim never uses files except [files.read, Store.save, Store.save_copy, Store.export]
+
 type State { app: App, store: Store }
 
 fn show(edit state: State) {
@@ -103,6 +106,8 @@ fn run_on_screen(edit state: State) -> ui.Ending {
 // This is the last chance to keep the work, so it tries a copy, and then standard output. Returns
 // whether the script is in its own file.
 fn save_at_exit(edit store: Store, app: App) -> Bool {
+  claim store.is_saved(app.document) or Console.print called
+
   store.save(app.document) catch problem {
     Log.line("screenplay: can't save: {problem}")
     store.save_copy(app.document) catch e {
@@ -117,6 +122,9 @@ fn save_at_exit(edit store: Store, app: App) -> Bool {
 }
 
 fn edit_script(path: Path) -> u8 {
+  claim after run_on_screen returned _ { save_at_exit called }
+  claim after run_on_screen failed _ { save_at_exit called }
+
   (store, lines) = storage.open(path)
   var state = State { app: App(lines), store }
   code: u8 = match run_on_screen(edit state) {

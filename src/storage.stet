@@ -17,6 +17,8 @@ pub type Store {
   pub readonly stem: Text,
   // What this editor last read from the file or wrote to it.
   contents: Frozen<Text>,
+  // What it has tried to write since. A save can fail after the new file has taken its place.
+  attempt: Frozen<Text>? = none,
   saved_revision: Int = 0,
   pub readonly is_copy: Bool = false,
 }
@@ -42,21 +44,38 @@ pub fn Store.is_saved(self, document: Document) -> Bool { document.revision == @
 
 // Saves any changes. If the file has been changed by someone else, they go to a copy from then on.
 pub fn Store.save(edit self, document: Document) {
+  claim never uses files except [io.update, Store.save_copy]
+  claim if fails { @saved_revision == old @saved_revision } else { @is_saved(document) }
+  claim if succeeds and not (old self).is_saved(document) {
+    @contents.value == script_file.encode(document.lines)
+      and (io.update returned _ or Store.save_copy returned _)
+  }
+
   if @is_saved(document) { return }
 
-  text = script_file.encode(document.lines)
+  text = Frozen.of(script_file.encode(document.lines))
   io.update(@path, wait: lock_wait, found => {
-    if found is some(bytes) and bytes != @contents.value.bytes { fail ChangedElsewhere {} }
-    copy text.bytes
+    if found is some(bytes) and bytes != @contents.value.bytes {
+      attempt = @attempt else fail ChangedElsewhere {}
+      if bytes != attempt.value.bytes { fail ChangedElsewhere {} }
+      @contents = attempt
+    }
+
+    @attempt = text
+    copy text.value.bytes
   }) catch ChangedElsewhere(_) {
     return @save_copy(document)
   }
 
-  (@contents, @saved_revision) = (Frozen.of(text), document.revision)
+  (@contents, @attempt, @saved_revision) = (text, none, document.revision)
 }
 
 // Saves the script under a new name in the working folder.
 pub fn Store.save_copy(edit self, document: Document) {
+  claim never uses files except [io.save_new]
+  claim before io.save_new(_, bytes) { bytes == script_file.encode(document.lines).bytes }
+  claim if fails { identical(self, old self) } else { io.save_new returned _ and @is_copy }
+
   text = script_file.encode(document.lines)
   var number = 0
   loop {
@@ -67,7 +86,7 @@ pub fn Store.save_copy(edit self, document: Document) {
     }
 
     (@path, @name, @is_copy) = ("./{name}", name, true)
-    (@contents, @saved_revision) = (Frozen.of(text), document.revision)
+    (@contents, @attempt, @saved_revision) = (Frozen.of(text), none, document.revision)
     return
   }
 }
@@ -75,6 +94,9 @@ pub fn Store.save_copy(edit self, document: Document) {
 // Writes an output to the working folder, in place of any earlier one. Returns false, and writes
 // nothing, if a link makes that the script's own file.
 pub fn Store.export(self, name: Str, text: Str) -> Bool {
+  claim never uses files except [files.read, io.save]
+  claim before io.save(_, _) { last io.is_same_file returned false }
+
   if io.is_same_file("./{name}", @original) { return false }
   io.save("./{name}", text)
   true

@@ -1,0 +1,97 @@
+import system { FakeDisk }
+
+with Fs, Disk, FileInfo, FileControl = FakeDisk.new()
+
+fn opened() -> (Store, Document) {
+  (store, lines) = open("play.txt")
+  (store, Document(lines))
+}
+
+fn on_disk(name: Str) -> Text { io.read_text("./{name}") }
+
+// A save makes fewer changes to the disk than this.
+const disk_changes = 12
+
+test "a power cut during a save leaves the old script or the new, and the new if it was reported" {
+  io.save("play.txt", "Rain\n")
+  var (store, document) = opened()
+  document.insert("!")
+  cut_at = each(0..=disk_changes)
+  Disk.power_loss_after = cut_at
+  store.save(document) catch _ {}
+  Disk.restart(each(0..4))
+
+  expect on_disk("play.txt") == "Rain!\n"
+    or (on_disk("play.txt") == "Rain\n" and not store.is_saved(document))
+  if cut_at == disk_changes { expect store.is_saved(document) }
+}
+
+test "after a save fails at any point, the next one goes to the script's own file" {
+  io.save("play.txt", "Rain\n")
+  var (store, document) = opened()
+  for _ in 0..2 {
+    document.insert("!")
+    Fs.failing_changes = [each(0..=disk_changes)]
+    store.save(document) catch _ {}
+    Fs.failing_changes = []
+  }
+
+  document.insert(each("", "?"))
+  store.save(document)
+  Disk.restart(0)
+  expect on_disk("play.txt") == script_file.encode(document.lines) and not store.is_copy
+}
+
+test "a failed save doesn't hide somebody else's change" {
+  io.save("play.txt", "Rain\n")
+  var (store, document) = opened()
+  document.insert("!")
+  Fs.failing_changes = [each(0..=disk_changes)]
+  store.save(document) catch _ {}
+  Fs.failing_changes = []
+
+  io.save("play.txt", "Theirs\n")
+  document.insert("!")
+  store.save(document)
+  expect on_disk("play.txt") == "Theirs\n" and on_disk("play.copy-1.txt") == "Rain!!\n"
+}
+
+type Step = write | undo | redo | save | save_on_full_disk | reopen | change_elsewhere
+type Steps = List<Step> where it.size <= 20
+
+test "whatever happens, a save has all of my work and overwrites none of theirs" (steps: Steps) {
+  var (store, document) = opened()
+
+  // What someone else has put in each file, which this editor hasn't read.
+  var theirs = Map<Text, Text>()
+  for serial, step in [Step.write] + steps + [Step.write, Step.save] {
+    match step {
+      :write => document.insert("word{serial} ")
+      :undo => document.undo()
+      :redo => document.redo()
+      :save => store.save(document)
+      :save_on_full_disk => {
+        free_bytes = replace(edit Fs.free_bytes, 0)
+        store.save(document) catch io.Error { reason: :full, .. } {}
+        Fs.free_bytes = free_bytes
+      }
+      :reopen => {
+        store.save(document)
+        (store, document) = opened()
+        _ = theirs.swap_remove("play.txt")
+      }
+      :change_elsewhere => {
+        theirs[store.name] = "Theirs {serial}\n"
+        io.save("./{store.name}", "Theirs {serial}\n")
+      }
+    }
+
+    for name, text in theirs { expect on_disk(name) == text }
+    if step is :save { expect store.is_saved(document) }
+    if store.is_saved(document) and not theirs.has(store.name) {
+      expect script_file.decode(on_disk(store.name)) == document.lines
+    }
+  }
+
+  expect not theirs.has(store.name)
+}
