@@ -111,3 +111,77 @@ test "printed pages keep every word and every rule" (passages: List<Passage>, he
 
   expect words.join(" ") == text.words().list().join(" ")
 }
+
+// Pieces that are wide, invisible, joining or unsafe to print, and some that end a sentence.
+const odd_pieces: List<Text> = [
+  "word ",
+  "Go. ",
+  "   ",
+  "w".repeat(37),
+  "東京の夜".repeat(5),
+  "。",
+  "」",
+  "ß",
+  "\u{301}",
+  "\u{600}",
+  "\u{200d}",
+  "\u{fe0f}",
+  "❤",
+  "👍",
+  "\u{1f3fd}",
+  "\t",
+  "\x0c",
+  "\x1b",
+  "\u{a0}",
+  "\u{2028}",
+  "\u{3000}",
+]
+
+// Returns the characters that a reader should find, in capitals since some types are printed so.
+fn visible(text: Str) -> List<Char> {
+  text.chars
+    .filter(c => not c.is_space())
+    .map(c => if c.is_unsafe_to_print() { '?' } else { unicode.upper_char(c) })
+}
+
+fn expect_printed_whole(elements: [Element], height: Height) {
+  output = print(elements, pages.paginate(elements, height))
+  var found = List<Char>()
+  for sheet in output.split('\x0c') {
+    if sheet.is_empty() { continue }
+    expect sheet.lines().size <= height + 2
+    for row in sheet.lines()[2..] {
+      expect unicode.display_width(row) <= 60 and not row.chars.any(c => c.is_unsafe_to_print())
+      is_mark = row.trim() is "(MORE)" | "(CONTINUED)" or row.ends_with("(CONT'D)")
+      if not is_mark { found.append(visible(row)) }
+    }
+  }
+
+  expect found == elements.flat_map(element => visible(element.text))
+}
+
+test "odd text of any type is printed whole, and on the page" (
+  lines: List<(Kind, List<u8>)>,
+  height: TestHeight,
+) {
+  elements = lines.map(((kind, picks)) => Element {
+    text: picks.map(pick => copy odd_pieces[pick % odd_pieces.size]).join(""),
+    kind,
+  })
+
+  expect_printed_whole(elements, height)
+}
+
+test "a long line of any two odd pieces is printed whole, as a name and as its speech" {
+  for first in odd_pieces {
+    for second in odd_pieces {
+      text = "{(first + second).repeat(4)}{"x".repeat(45)}{first}{second}"
+      expect_printed_whole([Element { text, kind: :speaker }, Element { text, kind: :speech }], 3)
+    }
+  }
+}
+
+test "a printed page has 54 rows under its number" {
+  output = print_script(samples.elements("Rain.\n".repeat(55)))
+  expect output.split('\x0c').map(sheet => sheet.lines().size) == [2 + 54, 2 + 1]
+}

@@ -12,6 +12,8 @@ pub table Kind | label: Str      | indent: Size | width: Size | is_upper_case: B
   speech       | "Speech"        | 10           | 35          | false
 }
 
+claim every kind: Kind { kind.indent + kind.width <= page_width }
+
 // Whether this is one of the lines that go under a speaker's name.
 pub fn Kind.is_under_name(self) -> Bool { self is :direction | :speech }
 
