@@ -212,6 +212,13 @@ fn pages_in_print(app: App) -> List<List<Text>> {
   sheets
 }
 
+test "every page of a long script is drawn as it's printed, with its blank rows and gaps" {
+  speech = "I waited for hours. Nobody came to meet me at the station. ".repeat(3)
+  scene = "INT. BAR\nRain.\n\nMARA\n(low)\n{speech}\nJON\nNo.\n\n\n\nWind.\n \n"
+  app = App(samples.lines("\n" + "Rain.\n".repeat(each(0..20)) + scene.repeat(8) + "EXT. ROAD"))
+  expect pages_on_screen(app) == pages_in_print(app) and app.layout.page_count() > 2
+}
+
 const ways_to_stop_typing: List<Text> = [left, "\x1b[C", up, down, home, "\x1b[1;5F", "\x0f"]
 
 // Returns the editor after these keys are typed at the end of a scene of so many rows.
@@ -241,8 +248,8 @@ test "after any keys near a page break, the screen's pages are the printed ones"
 ) {
   typed = choices.map(choice => copy all_keys[choice % all_keys.size]).join("")
   app = app_after(
-    53 - slack % 6,
-    "JON\rNo. Never again, not for anything. Go.\rMARA"
+    53 - slack % 10,
+    "JON\rNo. Never again, not for anything. Go.\r\rWind.\rMARA"
       + typed
       + ways_to_stop_typing[stop % ways_to_stop_typing.size],
   )
