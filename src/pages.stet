@@ -77,10 +77,6 @@ pub fn paginate(elements: [Element], height: Height) -> List<Page> {
   var pages = List<Page>(), continued_name: Text? = none
   var start = script.skip_blank_lines(elements, Position { line: 0, offset: 0 })
   while start.line < elements.size {
-    invariant if start.line < elements.size {
-      start.offset <= elements[start.line].text.size and not elements[start.line].is_blank()
-    }
-
     invariant every page in pages { fits(page, height) and are_in_order(elements, page.rows) }
     invariant if pages.last() is some(page) {
       start == script.skip_blank_lines(elements, last_row(page).next(elements))

@@ -74,7 +74,6 @@ pub fn list(elements: [Element]) -> List<Scene> {
 
   var scenes = List<Scene>(), start = 0, number = 0
   for end in 0..elements.size + 1 {
-    invariant 0 <= start <= elements.size and number >= 0
     invariant if end > elements.size {
       start == elements.size
     } else {
@@ -90,10 +89,6 @@ pub fn list(elements: [Element]) -> List<Scene> {
     }
 
     invariant every scene in scenes { scene.line < start }
-    invariant every i in 1..scenes.size { scenes[i - 1].line < scenes[i].line }
-    invariant every scene in scenes {
-      is_scene(elements, scene) and has_only_speakers(elements, scene)
-    }
 
     invariant every line in 0..start { is_listed(elements, scenes, line) }
 
