@@ -175,15 +175,7 @@ test "whatever keys are pressed near a page break, the caret stays in sight" (
   }
 }
 
-fn without_blank_ends(rows: [Text]) -> List<Text> {
-  first = rows.find_where(row => not row.is_empty()) else return []
-  last = rows.find_last_where(row => not row.is_empty()) else return []
-  copy rows[first..last + 1]
-}
-
-// Returns the rows of each page, read from a screen that's tall enough for the whole script. Blank
-// rows count, except before the first page and after each, where the caret can go but nothing is
-// printed.
+// Returns the rows of each page, read from a screen that's tall enough for the whole script.
 fn pages_on_screen(app: App) -> List<List<Text>> {
   // Spaces can take the caret past the page's edge, and it mustn't scroll.
   margin = app.layout.column_of(app.document.caret)
@@ -195,12 +187,11 @@ fn pages_on_screen(app: App) -> List<List<Text>> {
     if row == page_rule(sheets.size + 1) {
       sheets.push([])
     } else {
-      expect sheets.size == 1 or not row.is_blank() or not sheets[sheets.size - 1].is_empty()
       sheets[sheets.size - 1].push(row.trim_end())
     }
   }
 
-  sheets.map(sheet => without_blank_ends(sheet))
+  sheets
 }
 
 // Returns the rows of each page as --print gives them, without its number or the last (CONTINUED).
@@ -212,11 +203,33 @@ fn pages_in_print(app: App) -> List<List<Text>> {
   sheets
 }
 
+// A row such as an accent by itself is printed, but takes no cell of a screen.
+fn as_drawn(row: Str) -> Text {
+  var frame = Frame.new((61, 1))
+  frame.put(0, 0, row, Style {})
+  frame.text().trim_end()
+}
+
+// Every row has to be in its place, blank or not. The screen may only add the blank lines before
+// the first page and after each, where the caret can go but nothing is printed.
+fn expect_screen_as_printed(app: App) {
+  (shown, printed) = (pages_on_screen(app), pages_in_print(app))
+  expect shown.size == printed.size
+  opening = app.document.lines.find_where(line => not script.is_blank(line.text)) else 0
+  for index, sheet in printed {
+    rows = shown[index][(if index == 0 { opening } else { 0 })..]
+    for y in 0..max(rows.size, sheet.size) {
+      expect (rows.get(y) else "") == as_drawn(sheet.get(y) else "")
+    }
+  }
+}
+
 test "every page of a long script is drawn as it's printed, with its blank rows and gaps" {
   speech = "I waited for hours. Nobody came to meet me at the station. ".repeat(3)
   scene = "INT. BAR\nRain.\n\nMARA\n(low)\n{speech}\nJON\nNo.\n\n\n\nWind.\n \n"
   app = App(samples.lines("\n" + "Rain.\n".repeat(each(0..20)) + scene.repeat(8) + "EXT. ROAD"))
-  expect pages_on_screen(app) == pages_in_print(app) and app.layout.page_count() > 2
+  expect_screen_as_printed(app)
+  expect app.layout.page_count() > 2
 }
 
 const ways_to_stop_typing: List<Text> = [left, "\x1b[C", up, down, home, "\x1b[1;5F", "\x0f"]
@@ -238,7 +251,14 @@ test "a name that's left without a speech goes back to the page that it's printe
   expect app_after(53, typed).layout.page_count() == 2
 
   app = app_after(53, typed + each(ways_to_stop_typing))
-  expect pages_on_screen(app) == pages_in_print(app) and app.layout.page_count() == 1
+  expect_screen_as_printed(app)
+  expect app.layout.page_count() == 1
+}
+
+test "a page may begin with a row that takes no cell of the screen" {
+  app = app_after(54, "\u{301}{left}")
+  expect_screen_as_printed(app)
+  expect pages_in_print(app)[1] == ["\u{301}"]
 }
 
 test "after any keys near a page break, the screen's pages are the printed ones" (
@@ -253,5 +273,5 @@ test "after any keys near a page break, the screen's pages are the printed ones"
       + typed
       + ways_to_stop_typing[stop % ways_to_stop_typing.size],
   )
-  expect pages_on_screen(app) == pages_in_print(app)
+  expect_screen_as_printed(app)
 }
