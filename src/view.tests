@@ -197,6 +197,8 @@ fn pages_on_screen(app: App) -> List<List<Text>> {
 // Returns the rows of each page as --print gives them, without its number or the last (CONTINUED).
 fn pages_in_print(app: App) -> List<List<Text>> {
   output = printing.print_script(recognize.elements(app.document.lines))
+  if output.is_empty() { return [[]] }
+
   var sheets = output.split('\x0c').map(sheet => sheet.lines()[2..].map(row => copy row))
   edit last = sheets[sheets.size - 1]
   if last[last.size - 1].trim() == "(CONTINUED)" { _ = last.pop() }
@@ -259,6 +261,12 @@ test "a page may begin with a row that takes no cell of the screen" {
   app = app_after(54, "\u{301}{left}")
   expect_screen_as_printed(app)
   expect pages_in_print(app)[1] == ["\u{301}"]
+}
+
+test "a script that's been deleted shows one empty page" {
+  app = app_after(50, "\x7f".repeat(342) + left)
+  expect_screen_as_printed(app)
+  expect app.document.lines == samples.lines("")
 }
 
 test "after any keys near a page break, the screen's pages are the printed ones" (
