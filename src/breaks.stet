@@ -33,7 +33,8 @@ pub fn Break.fits(self, room: Size) -> Bool {
 pub spec fn is_break_in(elements: [Element], row: Row, place: Break) -> Bool {
   kept = Row { ..row, end: place.end }
   splits_speech = is_under_name(row) and kind_after(elements, kept) is some(:direction | :speech)
-  (place.end == row.end or row.start < place.end < row.end)
+  (place.end == row.end
+      or (row.start < place.end < row.end and ends_sentence(elements, row, place.end)))
     and (place.foot is some(:continued)) == is_heading_or_name(row)
     and (place.foot is some(:more)) == splits_speech
     and (place.quality is :clean | :mid_sentence)

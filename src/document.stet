@@ -171,6 +171,9 @@ fn Document.replace_lines(
   take lines: List<Line>,
   caret: Position,
 ) {
+  claim @undo_steps.last() is some(step)
+    and is_replaced(@lines, step.first, step.end, step.lines, old @lines)
+
   @undo_steps.push(Frozen.of(@apply(Splice { first, end, lines, caret })))
   @redo_steps.clear()
 }

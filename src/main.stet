@@ -68,6 +68,7 @@ fn render(output: Output, elements: [Element]) -> Text {
 // Writes each output to a file in the working folder.
 fn export(edit app: App, store: Store) {
   claim before render(_, elements) { elements == recognize.elements(old app.document.lines) }
+  claim not app.is_typing
 
   app.stop_typing()
   var written = List<Text>()
@@ -107,6 +108,7 @@ fn run_on_screen(edit state: State) -> ui.Ending {
 // whether the script is in its own file.
 fn save_at_exit(edit store: Store, app: App) -> Bool {
   claim store.is_saved(app.document) or Console.print called
+  claim before Console.print(text) { text == script_file.encode(app.document.lines) }
 
   store.save(app.document) catch problem {
     Log.line("screenplay: can't save: {problem}")

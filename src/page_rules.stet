@@ -93,6 +93,8 @@ pub spec fn is_cut_from_full_page(elements: [Element], page: Page, height: Int) 
   0 <= last < page.uncut.size
     and page.rows[..last] == page.uncut[..last]
     and page.rows[last] == Row { ..page.uncut[last], end: page.rows[last].end }
+    and (page.rows[last] == page.uncut[last]
+      or ends_sentence(elements, page.rows[last], page.rows[last].end))
     and takes_all_room(elements, page.uncut, room_on(page, height))
 }
 

@@ -74,7 +74,11 @@ pub fn Store.save(edit self, document: Document) {
 pub fn Store.save_copy(edit self, document: Document) {
   claim never uses files except [io.save_new]
   claim before io.save_new(_, bytes) { bytes == script_file.encode(document.lines).bytes }
-  claim if fails { identical(self, old self) } else { io.save_new returned _ and @is_copy }
+  claim if fails {
+    identical(self, old self)
+  } else {
+    io.save_new returned _ and @is_copy and @is_saved(document)
+  }
 
   text = script_file.encode(document.lines)
   var number = 0
