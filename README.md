@@ -34,18 +34,46 @@ Try typing this. A blank line ends a speech.
 The script's file is plain text, as you typed it. A line whose type you chose begins with a tag such as `[speech] `, and has a dot beside it on the screen. NOTES.md has the finer rules.
 
 ## What's proved
-These are about how a script is divided into pages (`pages.paginate`), whenever that returns:
-- A page never ends on a heading or a name. It stops after one only at the end of the script, or if it holds nothing but headings and names, and then `(CONTINUED)` closes it.
+A proof covers the calls that return. That the code doesn't panic is only tested: indexes and the caret's place are checked as it runs, and a key that panics is dropped, leaving the script as it was.
+
+**Pages** (`pages.paginate`)
+- A page never ends on a heading or a name. It stops after one only at the end of the script, or if it holds nothing but headings and names and has no room for a row of what follows them. Then `(CONTINUED)` closes it.
 - A page has `(MORE)`, and the next repeats the speaker's name, exactly when a speech is split between them.
-- A split speech breaks at the end of a sentence, unless no sentence ends on that page. Recognizing the end of a sentence is only tested.
+- A split speech breaks at the end of a sentence, unless no sentence ends in the rows that the page has room for.
+- A page goes on at least to the last row that fits in which a sentence, a speech or a paragraph ends. A direction's sentences don't count.
 - The pages hold all of the script's text, once and in order, and none has too many rows.
 
-And elsewhere:
-- Recognition never overrules a type that you chose. The type worked out for two joined lines keeps the choice of each that has text, or the join is refused. A line reads back from its tagged form with the same text and choice.
-- A scene's speakers are exactly the names that have speech under them, once each. Finding the scenes and that speech, and comparing spellings of a name, are only tested.
+These stop at a list of pages and their rows. Where a row wraps, which lines get a blank row between them, recognizing the end of a sentence, and writing the pages as text are only tested.
 
-## What's only tested
-Guessing a line's type, wrapping within the margins, filling a page as far as it can go, writing pages as text, that the screen's pages match the printed ones, suggestions, editing and undo (including that a chosen type stays with its words), and saving. The tests of saving include a power cut, a full disk, and two editors on one file.
+**Chosen types**
+- Recognition never overrules a type that you chose, and nor does accepting a suggestion.
+- Typing or pasting in a line keeps its choice. If that splits the line, each side that has any of its text keeps it. Other lines are left as they were.
+- Deleting keeps the choice of each line that had text, or a join is refused and changes nothing.
+- A line reads back from its tagged form with the same text and choice.
+
+Reading back a whole file is only tested. So are undo and redo, apart from the step that each change works out, which would restore the lines exactly.
+
+**The screen** (`App`)
+- The layout is always that of the script as it is now. After you open the script, move the caret, open the scene list or export, it has no allowance for a name that's being typed.
+- An export is made from the same line types that `--print` would work out for those lines.
+
+The layout and the print both get their pages from `paginate`. That the screen then draws the rows that are printed is only tested, after generated keys and with blank rows included.
+
+**Scenes** (`scenes.list`)
+- There's one scene for each heading, in order and numbered from 1, and it runs to the next heading. An opening before the first is listed exactly when someone speaks in it.
+- A scene's speakers are exactly the names in it that have speech under them, with only directions and blank lines between, once each.
+
+Comparing spellings of a name, the order of the speakers, and the report's text are only tested.
+
+**Saving**
+- Every change to the lines, including an undo or a redo, raises the revision by which the editor knows that there's something to save.
+- A revision is marked as saved only after a write has succeeded. When the editor closes, the script is saved or else printed.
+- Only a save, a conflict's copy and an export write files. A copy never replaces a file.
+
+What a save puts in the file, noticing somebody else's change, saving within two seconds, and keeping an export off the script are only tested. Those tests include a power cut or a disk error at each step of a save, a full disk, and two editors on one file. Two of these editors take turns by a lock. Another program doesn't take it, so a change that it makes in the instant between a save's last check and its rename would be lost.
+
+## What else is only tested
+Guessing a line's type, suggestions, what each key does, and keeping text within the margins.
 
 Each key lays out the whole script again, which takes about 5 ms for 135 pages, and ten times that for ten times the pages.
 
