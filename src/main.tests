@@ -132,6 +132,19 @@ test "two editors on one file both keep their work" with scenarios {
   })
 }
 
+test "my work is kept if someone replaces the script after it was saved" with scenarios {
+  scenarios.run(main, autostart: false, () => {
+    editor = open_editor()
+    editor.type_text("Rain.")
+    expect becomes_true(5s, () => read_file("play.txt") == "Rain.\n")
+
+    write_file("play.txt", "Theirs.\n")
+    if each(false, true) { press(editor, ctrl_s, "is now play.copy-1.txt") }
+    expect quit(editor) == 1
+    expect read_file("play.txt") == "Theirs.\n" and read_file("play.copy-1.txt") == "Rain.\n"
+  })
+}
+
 test "a save that fails is shown, and tried again" with scenarios {
   scenarios.run(main, autostart: false, () => {
     editor = open_editor()
