@@ -51,6 +51,11 @@ pub fn Store.save(edit self, document: Document) {
       and (io.update returned _ or Store.save_copy returned _)
   }
 
+  // Once the script has been edited, no save relies on what the file held some time ago.
+  claim if succeeds and document.revision > 0 {
+    io.update returned _ or Store.save_copy returned _ or io.read returned _
+  }
+
   if @is_saved(document) { return }
 
   text = Frozen.of(script_file.encode(document.lines))

@@ -95,3 +95,32 @@ test "whatever happens, a save has all of my work and overwrites none of theirs"
 
   expect not theirs.has(store.name)
 }
+
+type Mishap = replaced | emptied | removed | full_disk | typing
+
+test "once I've typed, a save leaves my work in a file, or else says that it's unsaved" (
+  rounds: List<List<Mishap>>,
+) {
+  var (store, document) = opened()
+  document.insert("Rain")
+  store.save(document)
+  free_bytes = Fs.free_bytes
+  for mishaps in rounds.first_items(5) {
+    for mishap in mishaps.first_items(4) {
+      Fs.free_bytes = free_bytes
+      match mishap {
+        :replaced => io.save("./{store.name}", "Theirs\n")
+        :emptied => io.save("./{store.name}", "")
+        :removed => io.remove("./{store.name}")
+        :full_disk => Fs.free_bytes = 0
+        :typing => document.insert("!")
+      }
+    }
+
+    store.save(document) catch io.Error { reason: :full, .. } {}
+    is_in_file =
+      io.exists("./{store.name}") and on_disk(store.name) == script_file.encode(document.lines)
+    expect store.is_saved(document) == is_in_file
+    expect is_in_file or Fs.free_bytes == 0
+  }
+}
