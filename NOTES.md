@@ -38,5 +38,6 @@ Suggestions and scenes
 Files
 - Changes are saved within two seconds, and on any exit. A save writes UTF-8 with LF line ends, and a file that isn't UTF-8 is refused.
 - If someone else has changed the file, this editor's version goes to `NAME.copy-N.txt` in the working folder from then on. The same happens if the last save fails, and if even that fails, the script is printed. In those cases the exit code is 1.
+- Once I've edited the script, Ctrl-S and any exit check that the file still has my version, even if it was saved earlier. A file that's been removed is written again.
 - A script that's a link from the working folder to somewhere outside it is refused. Open it by its real path.
 - An export replaces the earlier export of that name. It's refused if a link makes that name the script itself.

@@ -67,7 +67,7 @@ Comparing spellings of a name, the order of the speakers, and the report's text 
 
 **Saving**
 - Every change to the lines, including an undo or a redo, raises the revision by which the editor knows that there's something to save.
-- A revision is marked as saved only after a write has succeeded. When the editor closes, the script is saved or else printed.
+- A revision is marked as saved only after a write has succeeded. Once the script has been edited, every save that succeeds has written the file or read it again. When the editor closes, the script is saved or else printed.
 - Only a save, a conflict's copy and an export write files. A copy never replaces a file.
 
 What a save puts in the file, noticing somebody else's change, saving within two seconds, and keeping an export off the script are only tested. Those tests include a power cut or a disk error at each step of a save, a full disk, and two editors on one file. Two of these editors take turns by a lock. Another program doesn't take it, so a change that it makes in the instant between a save's last check and its rename would be lost.

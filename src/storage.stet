@@ -19,7 +19,8 @@ pub type Store {
   contents: Frozen<Text>,
   // What it has tried to write since. A save can fail after the new file has taken its place.
   attempt: Frozen<Text>? = none,
-  saved_revision: Int = 0,
+  // The revision that's in the file. It's none if the file was found to have lost it.
+  saved_revision: Int? = 0,
   pub readonly is_copy: Bool = false,
 }
 
@@ -42,10 +43,15 @@ pub fn open(take path: Path) -> (Store, List<Line>) {
 
 pub fn Store.is_saved(self, document: Document) -> Bool { document.revision == @saved_revision }
 
-// Saves any changes. If the file has been changed by someone else, they go to a copy from then on.
+// Sees that the script is in the file, if it's been edited at all. If the file has been changed by
+// someone else, the script goes to a copy from then on.
 pub fn Store.save(edit self, document: Document) {
-  claim never uses files except [io.update, Store.save_copy]
-  claim if fails { @saved_revision == old @saved_revision } else { @is_saved(document) }
+  claim never uses files except [files.read, io.update, Store.save_copy]
+  claim @is_saved(document) == succeeds
+  claim if fails {
+    @saved_revision == old @saved_revision or @saved_revision is none
+  }
+
   claim if succeeds and not (old self).is_saved(document) {
     @contents.value == script_file.encode(document.lines)
       and (io.update returned _ or Store.save_copy returned _)
@@ -56,7 +62,10 @@ pub fn Store.save(edit self, document: Document) {
     io.update returned _ or Store.save_copy returned _ or io.read returned _
   }
 
-  if @is_saved(document) { return }
+  if @is_saved(document) {
+    if document.revision == 0 or @is_file_unchanged() { return }
+    @saved_revision = none
+  }
 
   text = Frozen.of(script_file.encode(document.lines))
   io.update(@path, wait: lock_wait, found => {
@@ -73,6 +82,14 @@ pub fn Store.save(edit self, document: Document) {
   }
 
   (@contents, @attempt, @saved_revision) = (text, none, document.revision)
+}
+
+// A file that can't be read doesn't count. The save that follows reports why.
+fn Store.is_file_unchanged(self) -> Bool {
+  claim if result { io.read returned _ }
+
+  found = io.read(@path) catch _ { return false }
+  found == @contents.value.bytes
 }
 
 // Saves the script under a new name in the working folder.
