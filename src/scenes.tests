@@ -21,6 +21,12 @@ test "being named, or having only a direction, isn't speaking" {
     == "1. INT. BAR\n   (nobody speaks)\n"
 }
 
+test "words between two parentheses are still speech, or still action" {
+  expect reported("INT. BAR\nMARA\n(laughs) Fine, go. (beat)") == "1. INT. BAR\n   MARA\n"
+  expect reported("INT. BAR\nMARA (30) sits down beside JON (40)\nThe door opens.")
+    == "1. INT. BAR\n   (nobody speaks)\n"
+}
+
 test "an opening is listed only if someone speaks in it" {
   expect reported("VOICE\nListen.") == "Before the first scene\n   VOICE\n"
   expect reported("FADE IN:").is_empty() and reported("").is_empty()
