@@ -53,6 +53,23 @@ test "parentheses make a direction only in dialogue, and only around the whole l
   expect kinds("(A note.)\n\nMARA\n(laughs) Fine.\n(still typ") == "A.NSD"
 }
 
+table Piece | text: Str {
+  aside     | "(low)"
+  nested    | "(to Jon (40) only)"
+  words     | "so it goes"
+  space     | " "
+}
+
+test "a line is a direction, or a name's extensions, just if no words are outside parentheses" (
+  pieces: List<Piece>,
+) {
+  unfinished = each("", "(to", "(to Jon (40) on")
+  text = "(beat)" + pieces.map(piece => copy piece.text).join("") + unfinished
+  has_words = pieces.has(:words)
+  expect kinds("MARA\n{text}") == if has_words { "NS" } else { "ND" }
+  expect kinds("MARA {text}\nGo.") == if has_words { "AA" } else { "NS" }
+}
+
 test "a name that's being typed doesn't wait for its speech" {
   expect kinds("MARA", typing: 0) == "N"
   expect kinds("MARA\n\nRain.", typing: 1) == "N.A"
