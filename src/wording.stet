@@ -37,10 +37,19 @@ pub fn could_open_heading(text: Str) -> Bool {
   heading_openers.any(opener => opener.starts_with(text))
 }
 
-// Whether the line is in parentheses, or has opened them and is still being typed.
+// Whether all of the line is in parentheses. The last may be open, as it is while it's being typed.
 pub fn is_parenthesized(text: Str) -> Bool {
   line = unicode.trim(text)
-  line.starts_with("(") and (line.ends_with(")") or not line.contains(")"))
+  var depth = 0
+  for c in line.chars {
+    match c {
+      '(' => depth += 1
+      ')' => if depth > 0 { depth -= 1 }
+      else => if depth == 0 and not c.is_space() { return false }
+    }
+  }
+
+  line.starts_with("(")
 }
 
 pub fn is_in_capitals(text: Str) -> Bool {
