@@ -41,6 +41,12 @@ test "a speech moves whole if its first sentence doesn't fit" {
     ]
 }
 
+test "a speech isn't split at a period that's inside a sentence" {
+  start =
+    each("I asked him—Dr. Ray", "I waited there for many hours . . . and", "Bring rope, etc. to")
+  expect paged("MARA\nGo. {start} {"on and ".repeat(12)}on.", 3)[0] == "MARA|Go.|(MORE)"
+}
+
 test "a speech that just fits isn't split" {
   expect paged("MARA\nOne.\nTwo.\n\nRain.", 3) == ["MARA|One.|Two.", "Rain."]
 }
