@@ -15,3 +15,40 @@ expect marked(`Ask "Dr. J. Ray" at 9 a.m. for $2.50.`) == `Ask "Dr. J. Ray" at 9
 expect marked(`Well... maybe… No. "Why?" she asks`) == `Well... maybe… |No. |"Why?" she asks`
 expect marked("「行け。」なぜ！？今") == "「行け。」|なぜ！？|今"
 expect last_end("Go. Now. Run.", 4, 8) is none
+
+// The test below writes sentences whose ends it knows, with periods inside them too.
+
+const lead_ins: List<Text> = [
+  "", "Ask ", "Ask (", "So—", "So--", "An ex-", "So...", "So…", "Al/", "¿",
+]
+
+const subjects: List<Text> = [
+  "Dr. Ray", "Sen. Ray", "J.-P. Roy", "No. 5", "Oak Ave. and", "Rope, etc. and", "Ph.D. work",
+  "Well... maybe", "Well . . . maybe", "« Quoi ? » dit Al",
+]
+
+const endings: List<Text> = [
+  "now.",
+  "now?!",
+  "can't.",
+  "no.",
+  "1st.",
+  "so-so.",
+  "cafe\u{301}s.",
+  "etc.",
+  "now...",
+  "now . . .",
+  `"now."`,
+  "« ici. »",
+]
+
+test "a sentence ends at its end, and nowhere inside it" {
+  for lead_in in lead_ins {
+    for subject in subjects {
+      for ending in endings {
+        sentence = "{lead_in}{subject} {ending}"
+        expect marked("{sentence} {sentence}") == "{sentence} |{sentence}|"
+      }
+    }
+  }
+}
