@@ -26,7 +26,7 @@ Pages
 - Headings and names are shown in capitals. Spaces before a line are ignored, a tab is shown as a space, and other control characters as `?`.
 - A blank row is added between blocks where the writer left none. Blank lines at the top or bottom of a page aren't printed.
 - If a speech's first sentence doesn't fit, the speech moves to the next page. A direction stays with the words after it. Action breaks between sentences too, with no marks.
-- A period after a common title or an initial doesn't end a sentence, and nor does an ellipsis or a closing quote before a lower-case word.
+- A period after a common title or an initial doesn't end a sentence, and nor does the one in `No. 5`. Before a lower-case word, nor does an ellipsis (spaced or not), a closing quote or a common short form such as `etc.`
 - A repeated name that's too long for one row is cut short. The screen leaves out the last page's `(CONTINUED)`.
 
 Suggestions and scenes

@@ -2,6 +2,11 @@
 import unicode
 import ./wording
 
+// Unlike a title, these may be a sentence's last word.
+const short_forms: List<Text> = [
+  "approx.", "ave.", "blvd.", "dept.", "etc.", "inc.", "ltd.", "ph.d.",
+]
+
 // Returns the last place after `start`, and no later than `end`, where a sentence has just ended.
 // That's past any spaces, so it's where the next one begins.
 pub fn last_end(text: Str, start: Size, end: Size) -> Size? {
@@ -29,21 +34,43 @@ fn is_between_sentences(before: Str, after: Str) -> Bool {
   (words, spaces) = unicode.split_suffix_where(before, c => c.is_space())
   is_joined = not after.is_empty() and spaces.is_empty()
   if is_joined and next is some(c) and (is_closer(c) or is_wide_stop(c)) { return false }
+  if starts_with_lone_mark(after) { return false }
 
-  (sentence, closers) = unicode.split_suffix_where(words, is_closer)
+  // French has a space before its closing quote.
+  (sentence, closers) =
+    unicode.split_suffix_where(words, c => is_closer(c) or (c.is_space() and words.ends_with("»")))
   stop = sentence.last_bytes(4).chars.last() else return false
   if is_wide_stop(stop) { return true }
-  if is_joined or stop is not '.' | '!' | '?' | '…' { return false }
+  if is_joined or not is_stop(stop) { return false }
 
-  // These don't end the sentence in `Well... maybe` or `"Why?" she asks`.
-  may_go_on = stop == '…' or sentence.ends_with("..") or not closers.is_empty()
+  // These don't end the sentence in `Well... maybe`, `"Why?" she asks` or `Oak Ave. and`.
+  word = last_word(sentence)
+  is_ellipsis = stop == '…' or sentence.ends_with("..") or sentence.ends_with(". .")
+  may_go_on = is_ellipsis or not closers.is_empty() or short_forms.has(word.lower_ascii())
   if may_go_on and next is some(c) and unicode.is_lower(c) { return false }
+  if word == "No." and next is some(c) and c.is_digit() { return false }
 
-  word = unicode.split_suffix_where(sentence, c => not c.is_space()).1
-  not wording.is_abbreviation(unicode.split_prefix_where(word, is_opener).1)
+  not wording.is_abbreviation(word)
 }
 
-fn is_opener(c: Char) -> Bool { c is '"' | '\'' | '(' | '[' | '“' | '‘' | '«' }
+// A mark with spaces around it, as in `Well . . .` or `« Pars. »`, belongs to the words before it.
+fn starts_with_lone_mark(text: Str) -> Bool {
+  [mark] = unicode.trim(text.first_chars(2)).char_list() else return false
+  is_stop(mark) or is_closer(mark)
+}
+
+// A word needn't have a space before it, as in `him—Dr.` or `Well...Dr.`
+fn last_word(text: Str) -> Str {
+  run = unicode.split_suffix_where(text, c => not c.is_space() and not is_joiner(c)).1
+  parts = run.split_text("...")
+  unicode.split_prefix_where(parts[parts.size - 1], is_opener).1
+}
+
+fn is_joiner(c: Char) -> Bool { c is '-' | '–' | '—' | '/' | '…' }
+
+fn is_stop(c: Char) -> Bool { c is '.' | '!' | '?' | '…' }
+
+fn is_opener(c: Char) -> Bool { c is '"' | '\'' | '(' | '[' | '“' | '‘' | '«' | '¿' | '¡' }
 
 fn is_closer(c: Char) -> Bool { c is '"' | '\'' | ')' | ']' | '”' | '’' | '»' | '」' | '』' }
 

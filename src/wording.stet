@@ -8,8 +8,8 @@ const heading_openers: List<Text> = [
 ]
 
 const abbreviations: List<Text> = [
-  "capt", "col", "det", "dr", "gen", "jr", "lt", "mr", "mrs", "ms", "mt", "prof", "rev", "sgt",
-  "sr", "st", "vs",
+  "adm", "capt", "cmdr", "col", "cpl", "det", "dr", "gen", "gov", "insp", "jr", "lt", "maj", "mr",
+  "mrs", "ms", "mt", "prof", "pvt", "rev", "sen", "sgt", "sr", "st", "vs",
 ]
 
 // Returns what follows the INT. or EXT. of a scene heading, or none if the line has no such opener.
