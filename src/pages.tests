@@ -56,6 +56,10 @@ test "a direction stays with the words after it" {
     == ["MARA|Go.|(MORE)", "<MARA>|(softly.)|Now.|Please."]
 }
 
+test "a direction stays with the words after it where no sentence ends, as in a song" {
+  expect paged("MARA\nla la\n(softly)\nla\nla", 4) == ["MARA|la la|(MORE)", "<MARA>|(softly)|la|la"]
+}
+
 test "only a sentence that's longer than a page is broken, with the name on every page" {
   expect paged("MARA\nand\nso\non\nand on", 3)
     == ["MARA|and|(MORE)", "<MARA>|so|(MORE)", "<MARA>|on|and on"]
