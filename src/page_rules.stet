@@ -48,6 +48,15 @@ pub spec fn keeps_sentences_whole(elements: [Element], page: Page) -> Bool {
     or every row in page.rows { has_no_sentence_end(elements, row) }
 }
 
+pub spec fn is_action_or_speech(row: Row) -> Bool { row.content is :text(:action | :speech) }
+
+// The page stops in or after a direction only if it has no action or speech to stop at.
+pub spec fn strands_no_direction(page: Page) -> Bool {
+  if last_row(page).content is :text(:direction) {
+    every row in page.rows { not is_action_or_speech(row) }
+  }
+}
+
 // A page that stopped after this row would split a speech.
 pub spec fn is_in_mid_speech(elements: [Element], row: Row) -> Bool {
   is_under_name(row) and breaks.kind_after(elements, row) is some(:direction | :speech)

@@ -3,7 +3,7 @@ import ./breaks { Foot }
 import ./page_rules {
   are_blank, are_in_order, ends_script, fits, follows, is_cut_from_full_page, is_filled,
   is_heading_or_name, is_name_above, keeps_sentences_whole, last_row, splits_speech,
-  strands_nothing,
+  strands_no_direction, strands_nothing,
 }
 import ./rows { Row }
 import ./script { Element, Position }
@@ -71,7 +71,9 @@ pub fn paginate(elements: [Element], height: Height) -> List<Page> {
   }
 
   claim every page in result {
-    if page.foot is some(:more) { keeps_sentences_whole(elements, page) }
+    if page.foot is some(:more) {
+      keeps_sentences_whole(elements, page) and strands_no_direction(page)
+    }
   }
 
   var pages = List<Page>(), continued_name: Text? = none
@@ -120,6 +122,7 @@ fn fill_page(
     == (page_rules.is_under_name(last_row(result))
       and breaks.kind_after(elements, last_row(result)) is some(:direction | :speech))
   claim if result.foot is some(:more) { keeps_sentences_whole(elements, result) }
+  claim if result.foot is some(:more) { strands_no_direction(result) }
   claim is_cut_from_full_page(elements, result, height) and is_filled(elements, result, height)
 
   room = if continued_name is none { height } else { height - 1 }
