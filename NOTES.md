@@ -25,7 +25,7 @@ Pages
 - A page is 60 columns by 54 rows, under its number and a blank line. A form feed separates printed pages.
 - Headings and names are shown in capitals. Spaces before a line are ignored, a tab is shown as a space, and other control characters as `?`.
 - A blank row is added between blocks where the writer left none. Blank lines at the top or bottom of a page aren't printed.
-- If a speech's first sentence doesn't fit, the speech moves to the next page. A direction stays with the words after it. Action breaks between sentences too, with no marks.
+- If a speech's first sentence doesn't fit, the speech moves to the next page. A direction stays with the words after it, unless the page has nowhere else to stop but a heading or a name. Action breaks between sentences too, with no marks.
 - A period after a common title or an initial doesn't end a sentence, and nor does the one in `No. 5`. Before a lower-case word, nor does an ellipsis (spaced or not), a closing quote or a common short form such as `etc.`
 - A repeated name that's too long for one row is cut short. The screen leaves out the last page's `(CONTINUED)`.
 

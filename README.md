@@ -40,6 +40,7 @@ A proof covers the calls that return. That the code doesn't panic is only tested
 - A page never ends on a heading or a name. It stops after one only at the end of the script, or if it holds nothing but headings and names and has no room for a row of what follows them. Then `(CONTINUED)` closes it.
 - A page has `(MORE)`, and the next repeats the speaker's name, exactly when a speech is split between them.
 - A split speech breaks at the end of a sentence, unless no sentence ends in the rows that the page has room for.
+- A split speech breaks in or after a direction only if the page has no action or speech to stop at.
 - A page goes on at least to the last row that fits in which a sentence, a speech or a paragraph ends. A direction's sentences don't count.
 - The pages hold all of the script's text, once and in order, and none has too many rows.
 

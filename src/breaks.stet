@@ -1,7 +1,7 @@
 // Where a page may end, and which of those places is best.
 import ./page_rules {
-  could_be_last, ends_sentence, has_clean_stop, has_no_sentence_end, is_body, is_from,
-  is_heading_or_name, is_in_mid_speech, is_under_name, stops_cleanly,
+  could_be_last, ends_sentence, has_clean_stop, has_no_sentence_end, is_action_or_speech, is_body,
+  is_from, is_heading_or_name, is_in_mid_speech, is_under_name, stops_cleanly,
 }
 import ./rows { Row }
 import ./script { Element, Kind }
@@ -15,8 +15,9 @@ pub table Foot | text: Str     | indent: Size {
 
 // How well a page would end. A page takes the highest rank that it has room for.
 pub table Quality | rank: Int {
-  clean           | 4  // between sentences, speeches or paragraphs, or at the end of the script
-  mid_sentence    | 3
+  clean           | 5  // between sentences, speeches or paragraphs, or at the end of the script
+  mid_sentence    | 4
+  at_direction    | 3  // inside a direction, or between it and its words
   empty_scene     | 2  // between two headings
   after_heading   | 1  // between a heading and its scene
   after_name      | 0  // between a name and its speech
@@ -37,8 +38,9 @@ pub spec fn is_break_in(elements: [Element], row: Row, place: Break) -> Bool {
       or (row.start < place.end < row.end and ends_sentence(elements, row, place.end)))
     and (place.foot is some(:continued)) == is_heading_or_name(row)
     and (place.foot is some(:more)) == splits_speech
-    and (place.quality is :clean | :mid_sentence)
+    and (place.quality is :clean | :mid_sentence | :at_direction)
       == (is_body(row) or kind_after(elements, kept) is none)
+    and (if place.quality is :mid_sentence { is_action_or_speech(row) })
     and (if splits_speech and place.quality is :clean { ends_sentence(elements, row, place.end) })
     and (if place.quality is :clean { stops_cleanly(elements, kept) })
     and is_no_worse_than(elements, row, place)
@@ -46,7 +48,8 @@ pub spec fn is_break_in(elements: [Element], row: Row, place: Break) -> Bool {
 
 // The break is at least as good as any that this row offers.
 pub spec fn is_no_worse_than(elements: [Element], row: Row, place: Break) -> Bool {
-  (if is_body(row) { place.quality is :clean | :mid_sentence })
+  (if is_body(row) { place.quality is :clean | :mid_sentence | :at_direction })
+    and (if is_action_or_speech(row) { place.quality is :clean | :mid_sentence })
     and (place.quality is :clean or has_no_sentence_end(elements, row))
 }
 
@@ -59,7 +62,9 @@ pub spec fn is_better_than(
   place: Break,
 ) -> Bool {
   if could_be_last(elements, row, index, room) {
-    place.quality is :clean and not has_clean_stop(elements, row)
+    not has_clean_stop(elements, row)
+      and (place.quality is :clean
+        or (place.quality is :mid_sentence and not is_action_or_speech(row)))
   }
 }
 
@@ -88,8 +93,8 @@ pub fn choose(elements: [Element], page: [Row], room: Size) -> Break {
       if could_be_last(elements, page[i], i, room) {
         not has_clean_stop(elements, page[i])
           and best is some(later)
-          and later.quality is :mid_sentence
-          and i <= later.index
+          and is_no_worse_than(elements, page[i], later)
+          and (i <= later.index or is_better_than(elements, page[i], i, room, later))
       }
     }
 
@@ -131,9 +136,14 @@ fn best_in_row(elements: [Element], row: Row, index: Size) -> Break {
     return Break { index, end: row.end, quality: :clean, foot: none }
   }
 
-  // A direction belongs with the words after it, whatever its punctuation.
   foot: Foot? = if splits_speech { :more } else { none }
-  if kind is not :direction and sentences.last_end(text, row.start, row.end) is some(end) {
+
+  // A direction belongs with the words after it, whatever its punctuation.
+  if kind is :direction {
+    return Break { index, end: row.end, quality: :at_direction, foot }
+  }
+
+  if sentences.last_end(text, row.start, row.end) is some(end) {
     return Break { index, end, quality: :clean, foot }
   }
 

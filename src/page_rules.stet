@@ -82,12 +82,15 @@ pub spec fn stops_cleanly(elements: [Element], row: Row) -> Bool {
     or breaks.kind_after(elements, row) is none
 }
 
-// The page leaves off a row that it has room for only to stop cleanly, which it can't do in that
-// row. So if it stops at a heading or a name, or inside a sentence, nothing more would have fitted.
+// The page leaves off a row that it has room for only if it can't stop cleanly in that row, and
+// only to stop cleanly or to keep a direction with its words. So if it stops at a heading or a
+// name, nothing more would have fitted.
 pub spec fn is_filled(elements: [Element], page: Page, height: Int) -> Bool {
   every i in page.rows.size..page.uncut.size {
     if could_be_last(elements, page.uncut[i], i, room_on(page, height)) {
-      stops_cleanly(elements, last_row(page)) and not has_clean_stop(elements, page.uncut[i])
+      not has_clean_stop(elements, page.uncut[i])
+        and (stops_cleanly(elements, last_row(page))
+          or (is_action_or_speech(last_row(page)) and page.uncut[i].content is :text(:direction)))
     }
   }
 }
