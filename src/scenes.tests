@@ -27,6 +27,10 @@ test "words between two parentheses are still speech, or still action" {
     == "1. INT. BAR\n   (nobody speaks)\n"
 }
 
+test "a shout in quotes isn't someone who speaks" {
+  expect reported("INT. BAR\nMARA\nHe said:\n'GET OUT!'\nSo I did.") == "1. INT. BAR\n   MARA\n"
+}
+
 test "an opening is listed only if someone speaks in it" {
   expect reported("VOICE\nListen.") == "Before the first scene\n   VOICE\n"
   expect reported("FADE IN:").is_empty() and reported("").is_empty()
