@@ -40,6 +40,16 @@ test "capitals alone don't make a speaker" {
   expect kinds("BLACK\nINT. BAR") == "AH"
 }
 
+test "a sentence's punctuation rules out a name, whatever closes it" {
+  for mark in ".!?…:;,-–—。！？".chars {
+    for closer in ["", "'", "’", `"`, "”", "»", " »", "]", "」", "'”"] {
+      expect kinds("GET OUT{mark}{closer}\nSmoke.") == "AA"
+    }
+  }
+
+  expect kinds("{each("DARLIN'", "JON ‘DOC’", "GUARD [2]")}\nHello.") == "NS"
+}
+
 test "someone who has spoken is recognized in lower case" {
   expect kinds("mara\nHi.\n\nMARA\nHi.\n\nmara\nHi.") == "AA.NS.NS"
 }
