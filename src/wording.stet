@@ -75,9 +75,10 @@ pub fn speaker_name(text: Str) -> Text {
 pub fn has_name_shape(text: Str) -> Bool {
   name = bare_name(text)
   last_word = unicode.split_suffix_where(name, c => not c.is_space()).1
-  last = last_word.chars.last() else return false
+  last = unicode.split_suffix_where(last_word, is_closer).0.chars.last() else return false
   if text.cut('(').1 is some(extension) and not is_parenthesized("({extension}") { return false }
-  if last is '!' | '?' | ':' | ';' | ',' | '-' | '—' | '…' | '"' | '”' { return false }
+  if name.ends_with(`"`) or name.ends_with("”") or is_wide_stop(last) { return false }
+  if last is '!' | '?' | ':' | ';' | ',' | '-' | '–' | '—' | '…' { return false }
   (last != '.' or is_abbreviation(last_word)) and unicode.display_width(name) <= Kind.speaker.width
 }
 
@@ -96,3 +97,8 @@ expect after_opener("Interesting.") is none
 expect location("int. house - kitchen -- day") == "HOUSE - KITCHEN"
 expect location("EXT. DRIVE-IN") == "DRIVE-IN" and location("EXT. BAR -") == "BAR"
 expect standard_form(" Rene\u{301}e   Roy") == "RENÉE ROY"
+
+pub fn is_closer(c: Char) -> Bool { c is '"' | '\'' | ')' | ']' | '”' | '’' | '»' | '」' | '』' }
+
+// Chinese and Japanese put no space after these.
+pub fn is_wide_stop(c: Char) -> Bool { c is '。' | '！' | '？' }
