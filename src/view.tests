@@ -257,6 +257,12 @@ test "a name that's left without a speech goes back to the page that it's printe
   expect app.layout.page_count() == 1
 }
 
+test "a key that changes nothing doesn't move the page breaks" {
+  app = app_after(53, "THE END{end}" + each("\t", shift_tab, "\x1b[3~", "\x19"))
+  expect app.layout.page_count() == 1
+  expect_screen_as_printed(app)
+}
+
 test "a page may begin with a row that takes no cell of the screen" {
   app = app_after(54, "\u{301}{left}")
   expect_screen_as_printed(app)
