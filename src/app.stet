@@ -66,6 +66,7 @@ pub fn App.new(take lines: List<Line>) -> App {
 
 pub fn App.run(edit self, command: Command) {
   claim if command is :move(_) { not @is_typing }
+  claim if @is_typing { old @is_typing or @document.revision > old @document.revision }
   claim if command is :move(_) | :next_suggestion { @document.lines == old @document.lines }
   claim if command is :accept_suggestion {
     script.keeps_choices(old @document.lines, @document.lines)
