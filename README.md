@@ -55,7 +55,7 @@ These stop at a list of pages and their rows. Where a row wraps, which lines get
 Reading back a whole file is only tested. So are undo and redo, apart from the step that each change works out, which would restore the lines exactly.
 
 **The screen** (`App`)
-- The layout is always that of the script as it is now. After you open the script, move the caret, open the scene list or export, it has no allowance for a name that's being typed.
+- The layout is always that of the script as it is now. After you open the script, move the caret, open the scene list or export, it has no allowance for a name that's being typed, until your next edit.
 - An export is made from the same line types that `--print` would work out for those lines.
 
 The layout and the print both get their pages from `paginate`. That the screen then draws the rows that are printed is only tested, after generated keys and with blank rows included.

@@ -66,7 +66,10 @@ pub fn App.new(take lines: List<Line>) -> App {
 
 pub fn App.run(edit self, command: Command) {
   claim if command is :move(_) { not @is_typing }
-  claim if @is_typing { old @is_typing or @document.revision > old @document.revision }
+  claim if @is_typing {
+    old @is_typing or @document.revision > old @document.revision
+  }
+
   claim if command is :move(_) | :next_suggestion { @document.lines == old @document.lines }
   claim if command is :accept_suggestion {
     script.keeps_choices(old @document.lines, @document.lines)
@@ -90,10 +93,12 @@ fn App.move(edit self, motion: Motion) {
 }
 
 fn App.go_on_typing(edit self, command: Command) {
+  revision = @document.revision
   apply(edit @document, command, @suggestions) catch document.ChoicesDiffer(_) {
     @notice = "Not joined: you chose different types for these lines."
   }
 
+  if not @is_typing and @document.revision == revision { return }
   @is_typing = true
   @layout = Frozen.of(Layout(@document.lines, @document.caret.line))
   @suggestions = suggest.at(@layout.elements, @document.current_line(), @document.caret)
