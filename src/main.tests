@@ -100,6 +100,30 @@ test "typing without a pause doesn't put off saving" with scenarios {
   })
 }
 
+const leave_screen = "\x1b[?1049l"
+
+test "Ctrl-Z in the scene list doesn't suspend the editor with my work unsaved" with scenarios {
+  scenarios.run(main, autostart: false, () => {
+    editor = open_editor()
+    press(editor, "INT. BAR{ctrl_o}", "Who speaks")
+    editor.type_text(ctrl_z)
+    scenarios.wait(2100ms)
+    expect not editor.terminal_output().contains(leave_screen)
+    expect read_file("play.txt") == "INT. BAR\n" and quit(editor) == 0
+    expect editor.terminal_output().contains(leave_screen)
+  })
+}
+
+test "saving and exporting work whether or not the scene list is open" with scenarios {
+  scenarios.run(main, autostart: false, () => {
+    editor = open_editor()
+    (key, name) = each((ctrl_s, "play.txt"), (ctrl_e, "play.scenes.txt"))
+    editor.type_text("INT. BAR{each("", ctrl_o)}{key}")
+    expect becomes_true(1s, () => (read_file(name) else "").contains("INT. BAR"))
+    expect quit(editor) == 0
+  })
+}
+
 test "Ctrl-C and signals save too" with scenarios {
   scenarios.run(main, autostart: false, () => {
     for signal in [none, some(unix.SignalKind.term), some(unix.SignalKind.hup)] {
