@@ -34,6 +34,7 @@ Suggestions and scenes
 - A location is what's between a heading's opener and its last dash. The latest is offered first.
 - Suggestions appear only while typing at the end of a line, and only Tab accepts one. An accepted name that wouldn't be recognized is marked as a speaker.
 - The scene list ignores case and extensions. A name with only a direction doesn't speak. Speech before the first heading is listed under "Before the first scene".
+- While the scene list is open, the keys that save, export and quit work, and those that edit do nothing.
 
 Files
 - Changes are saved within two seconds, and on any exit. A save writes UTF-8 with LF line ends, and a file that isn't UTF-8 is refused.

@@ -38,8 +38,18 @@ type State { app: App, store: Store }
 fn show(edit state: State) {
   is_saved = state.store.is_saved(state.app.document)
   view.show(edit state.app, state.store.name, is_saved)
-  if ui.is_pressed(:char('s'), mods: :ctrl) { save(edit state) }
-  if ui.is_pressed(:char('e'), mods: :ctrl) { export(edit state.app, state.store) }
+
+  // These work while the scene list is open too.
+  ui.intercept_keys(event => {
+    match event {
+      :key(:char('s'), :ctrl) => save(edit state)
+      :key(:char('e'), :ctrl) => export(edit state.app, state.store)
+      else => return false
+    }
+
+    true
+  })
+
   if not is_saved and ui.every("save", save_interval) { save(edit state) }
 }
 

@@ -73,6 +73,9 @@ fn scene_dialog(edit app: App) {
     if ui.is_pressed(:enter, help: "go there") { app.go_to_selected_scene() }
     if ui.is_pressed(:escape, help: "close") { app.scene_list = none }
     if ui.is_pressed(:char('q'), mods: :ctrl) { ui.quit() }
+
+    // Ctrl-Z would otherwise suspend the editor, and its saving with it.
+    _ = ui.is_pressed(:char('z'), mods: :ctrl)
     ui.key_help()
   })
 }
