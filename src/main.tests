@@ -221,13 +221,16 @@ test "Ctrl-E writes the pages and the scene list, and --print gives the same" wi
   })
 }
 
+fn link_script_to(target: Path) {
+  scenarios.main_host().edit_disk(disk => with Fs, Disk, FileInfo, FileControl = edit disk {
+    file_details.make_symlink(target, "play.txt") catch e { panic("{e}") }
+  })
+}
+
 test "an export never replaces the script, even through a link" with scenarios {
   scenarios.run(main, autostart: false, () => {
     write_file("play.pages.txt", "[speech] Go.\n")
-    scenarios.main_host().edit_disk(disk => with Fs, Disk, FileInfo, FileControl = edit disk {
-      file_details.make_symlink("play.pages.txt", "play.txt") catch e { panic("{e}") }
-    })
-
+    link_script_to("play.pages.txt")
     editor = open_editor()
 
     // Once this editor has moved to a copy, the script has somebody else's work in it.
@@ -241,6 +244,16 @@ test "an export never replaces the script, even through a link" with scenarios {
 
     press(editor, ctrl_e, "Not exported: play.pages.txt is the script itself")
     expect read_file("play.pages.txt") == expected and quit(editor) is not none
+  })
+}
+
+test "an export doesn't become a new script that's a link to its name" with scenarios {
+  scenarios.run(main, autostart: false, () => {
+    link_script_to("play.pages.txt")
+    editor = open_editor()
+    editor.type_text("Rain.{ctrl_e}")
+    code = quit(editor)
+    expect read_file("play.pages.txt") == "Rain.\n" and code == 0
   })
 }
 
