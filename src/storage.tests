@@ -1,3 +1,4 @@
+import file_details
 import system { FakeDisk }
 
 with Fs, Disk, FileInfo, FileControl = FakeDisk.new()
@@ -123,4 +124,28 @@ test "once I've typed, a save leaves my work in a file, or else says that it's u
     expect store.is_saved(document) == is_in_file
     expect is_in_file or Fs.free_bytes == 0
   }
+}
+
+type Links = script_to_export | export_to_script | both_to_a_third | through_a_third
+
+test "however links join them, an export doesn't go in the script, saved or not" {
+  match each(Links.all) {
+    :script_to_export => file_details.make_symlink("out.txt", "play.txt")
+    :export_to_script => file_details.make_symlink("play.txt", "out.txt")
+    :both_to_a_third => {
+      file_details.make_symlink("third.txt", "play.txt")
+      file_details.make_symlink("third.txt", "out.txt")
+    }
+    :through_a_third => {
+      file_details.make_symlink("third.txt", "play.txt")
+      file_details.make_symlink("out.txt", "third.txt")
+    }
+  }
+
+  var (store, document) = opened()
+  document.insert("Rain")
+  if each(true, false) { store.save(document) }
+  is_written = store.export("out.txt", "Pages") catch io.Error { reason: :denied, .. } { false }
+  store.save(document)
+  expect not is_written and on_disk("play.txt") == "Rain\n" and not store.is_copy
 }
