@@ -117,11 +117,17 @@ pub fn Store.save_copy(edit self, document: Document) {
   }
 }
 
-// Writes an output to the working folder, in place of any earlier one. Returns false, and writes
-// nothing, if a link makes that the script's own file.
+// Writes an output to the working folder, in place of any earlier one. Returns false, and leaves
+// the text unwritten, if a link makes that the script's own file.
 pub fn Store.export(self, name: Str, text: Str) -> Bool {
-  claim never uses files except [files.read, io.save]
+  claim never uses files except [files.read, io.save, io.save_new]
+  claim before io.save_new(_, bytes) { bytes.is_empty() }
   claim before io.save(_, _) { last io.is_same_file returned false }
+
+  // Only files that exist can be compared, and an empty script is the same as a missing one.
+  if io.stat(@original) is none {
+    io.save_new("./{name}", "", wait: lock_wait) catch io.Error { reason: :exists, .. } {}
+  }
 
   if io.is_same_file("./{name}", @original) { return false }
   io.save("./{name}", text)
