@@ -165,14 +165,16 @@ pub spec fn ends_script(elements: [Element], row: Row) -> Bool {
   row.end == elements[row.line].text.size and are_blank(elements, row.line + 1, elements.size)
 }
 
+// `line` is in the speech that's under the name at `above`.
+spec fn is_speaker_of(elements: [Element], above: Int, line: Int) -> Bool {
+  elements[above].has_text_of(:speaker) and every i in above + 1..line {
+    elements[i].is_blank() or elements[i].kind is :direction | :speech
+  }
+}
+
 // `name` is the line over the speech that `line` is in, or is empty if that has no speaker.
 pub spec fn is_name_above(elements: [Element], line: Int, name: Str) -> Bool {
-  every above in 0..line {
-    if elements[above].has_text_of(:speaker)
-        and (every i in above + 1..line {
-          elements[i].is_blank() or elements[i].kind is :direction | :speech
-        }) {
-      name == elements[above].text
-    }
-  }
+  (every above in 0..line {
+    if is_speaker_of(elements, above, line) { name == elements[above].text }
+  }) and (name.is_empty() or any above in 0..line { is_speaker_of(elements, above, line) })
 }
