@@ -47,10 +47,13 @@ A proof covers the calls that return. That the code doesn't panic is only tested
 These stop at a list of pages and their rows. Where a row wraps, which lines get a blank row between them, recognizing the end of a sentence, and writing the pages as text are only tested.
 
 **Chosen types**
+- Choosing a type sets it on the caret's line, and keeps that line's text.
 - Recognition never overrules a type that you chose, and nor does accepting a suggestion.
 - Typing or pasting in a line keeps its choice. If that splits the line, each side that has any of its text keeps it. Other lines are left as they were.
-- Deleting keeps the choice of each line that had text, or a join is refused and changes nothing.
+- Deleting keeps the choice of each line that had text, or a join is refused and changes nothing. It's refused only if the two lines have different choices.
 - A line reads back from its tagged form with the same text and choice.
+
+For the caret's line, keeping its choice is proved from the editor's command down. For the other lines, it's proved of `Document.insert` and `Document.delete`, and that a command does no more is only tested.
 
 Reading back a whole file is only tested. So are undo and redo, apart from the step that each change works out, which would restore the lines exactly.
 

@@ -75,6 +75,24 @@ pub fn App.run(edit self, command: Command) {
     script.keeps_choices(old @document.lines, @document.lines)
   }
 
+  spec at = old @document.caret
+  spec was = (old @document.lines)[at.line]
+  claim if command is :choose(kind) {
+    @document.lines[at.line] == Line { text: was.text, chosen: kind }
+  }
+
+  claim if command is :insert(_) and not script.is_blank(was.text[..at.offset]) {
+    @document.lines[at.line].chosen == was.chosen
+  }
+
+  claim if command is :insert(_) and not script.is_blank(was.text[at.offset..]) {
+    @document.current_line().chosen == was.chosen
+  }
+
+  claim if command is :delete_backward | :delete_forward {
+    document.keeps_current_choice(old @document, @document)
+  }
+
   is_vertical = command is :move(:rows(_))
   @goal_column = if is_vertical { @column() } else { none }
   @notice.clear()

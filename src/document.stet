@@ -107,16 +107,35 @@ pub fn Document.insert(edit self, text: Str) {
   @is_in_word = is_one_character and text != " "
 }
 
+// If the caret's line had text of a chosen type, the line that it's in now has that type.
+pub spec fn keeps_current_choice(before: Document, after: Document) -> Bool {
+  if before.lines.get(before.caret.line) is some(was)
+      and was.chosen is not none
+      and not script.is_blank(was.text) {
+    after.lines[after.caret.line].chosen == was.chosen
+  }
+}
+
 pub fn Document.delete_backward(edit self) {
+  claim keeps_current_choice(old self, self)
+
   if @before_caret() is some(start) { @delete(start, @caret) }
 }
 
 pub fn Document.delete_forward(edit self) {
+  claim keeps_current_choice(old self, self)
+
   if @after_caret() is some(end) { @delete(@caret, end) }
 }
 
 fn Document.delete(edit self, start: Position, end: Position) {
-  claim if fails { identical(self, old self) }
+  claim if fails {
+    identical(self, old self)
+      and @lines[start.line].chosen is some(one)
+      and @lines[end.line].chosen is some(other)
+      and one != other
+  }
+
   claim if succeeds {
     is_replaced(old @lines, start.line, end.line + 1, [@lines[start.line]], @lines)
   }
