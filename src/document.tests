@@ -124,6 +124,24 @@ test "any changes can all be undone, and then redone" (steps: List<Step>) {
   expect document.lines == edited
 }
 
+test "the text is just what was typed and not deleted" (steps: List<Step>) {
+  var document = Document([]), before = List<Char>(), after = List<Char>()
+  for step in steps {
+    // With one chosen type in the script, no join is refused.
+    document.take_step(if step is :choose(some(_)) { :choose(:speech) } else { step })
+    match step {
+      :insert(snippet) => before.append(snippet_text(snippet).char_list())
+      :backspace => _ = before.pop()
+      :delete => _ = after.pop()
+      :left => if before.pop() is some(c) { after.push(c) }
+      :right => if after.pop() is some(c) { before.push(c) }
+      :choose(_) => {}
+    }
+
+    expect document.marked().char_list() == before + ['|'] + after.reversed()
+  }
+}
+
 // Lists each letter of the script with the type that was chosen for its line.
 fn Document.letters(self) -> List<(Char, Kind?)> {
   @lines.flat_map(line => line.text.chars.filter(c => c != ' ').map(c => (c, line.chosen)))

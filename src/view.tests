@@ -68,6 +68,12 @@ test "a type that's chosen is marked, and stays as the line is typed" {
   expect screen_after("\x1b5INT. BAR\x1b0").text().contains("Scene heading  ")
 }
 
+test "Alt-1 to Alt-5 each choose their type" {
+  for index, label in ["Scene heading", "Action", "Speaker", "Direction", "Speech"] {
+    expect screen_after("x\x1b{index + 1}").text().contains("{label} (chosen)")
+  }
+}
+
 test "Ctrl-T goes through the types and back to automatic" {
   expect screen_after("x\x14\x14\x14").text().contains("Speaker (chosen)")
   expect not screen_after("x" + "\x14".repeat(6)).text().contains("chosen")
