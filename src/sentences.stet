@@ -1,6 +1,6 @@
 // Finds where sentences end.
 import unicode
-import ./wording
+import ./wording { is_closer, is_wide_stop }
 
 // Unlike a title, these may be a sentence's last word.
 const short_forms: List<Text> = [
@@ -33,19 +33,14 @@ fn is_between_sentences(before: Str, after: Str) -> Bool {
 
   (words, spaces) = unicode.split_suffix_where(before, c => c.is_space())
   is_joined = not after.is_empty() and spaces.is_empty()
-  if is_joined and next is some(c) and (wording.is_closer(c) or wording.is_wide_stop(c)) {
-    return false
-  }
-
+  if is_joined and next is some(c) and (is_closer(c) or is_wide_stop(c)) { return false }
   if starts_with_lone_mark(after) { return false }
 
   // French has a space before its closing quote.
-  (sentence, closers) = unicode.split_suffix_where(
-    words,
-    c => wording.is_closer(c) or (c.is_space() and words.ends_with("»")),
-  )
+  (sentence, closers) =
+    unicode.split_suffix_where(words, c => is_closer(c) or (c.is_space() and words.ends_with("»")))
   stop = sentence.last_bytes(4).chars.last() else return false
-  if wording.is_wide_stop(stop) { return true }
+  if is_wide_stop(stop) { return true }
   if is_joined or not is_stop(stop) { return false }
 
   // These don't end the sentence in `Well... maybe`, `"Why?" she asks` or `Oak Ave. and`.
@@ -61,7 +56,7 @@ fn is_between_sentences(before: Str, after: Str) -> Bool {
 // A mark with spaces around it, as in `Well . . .` or `« Pars. »`, belongs to the words before it.
 fn starts_with_lone_mark(text: Str) -> Bool {
   [mark] = unicode.trim(text.first_chars(2)).char_list() else return false
-  is_stop(mark) or wording.is_closer(mark)
+  is_stop(mark) or is_closer(mark)
 }
 
 // A word needn't have a space before it, as in `him—Dr.` or `Well...Dr.`

@@ -92,13 +92,13 @@ pub fn is_abbreviation(word: Str) -> Bool {
   (is_initials and stem != "I") or abbreviations.has(stem.lower_ascii())
 }
 
+pub fn is_closer(c: Char) -> Bool { c is '"' | '\'' | ')' | ']' | '”' | '’' | '»' | '」' | '』' }
+
+// Chinese and Japanese put no space after these.
+pub fn is_wide_stop(c: Char) -> Bool { c is '。' | '！' | '？' }
+
 expect after_opener("  int./ext.  car - day") == "car - day"
 expect after_opener("Interesting.") is none
 expect location("int. house - kitchen -- day") == "HOUSE - KITCHEN"
 expect location("EXT. DRIVE-IN") == "DRIVE-IN" and location("EXT. BAR -") == "BAR"
 expect standard_form(" Rene\u{301}e   Roy") == "RENÉE ROY"
-
-pub fn is_closer(c: Char) -> Bool { c is '"' | '\'' | ')' | ']' | '”' | '’' | '»' | '」' | '』' }
-
-// Chinese and Japanese put no space after these.
-pub fn is_wide_stop(c: Char) -> Bool { c is '。' | '！' | '？' }
