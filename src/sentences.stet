@@ -37,8 +37,8 @@ fn is_between_sentences(before: Str, after: Str) -> Bool {
   if starts_with_lone_mark(after) { return false }
 
   // French has a space before its closing quote.
-  (sentence, closers) =
-    unicode.split_suffix_where(words, c => is_closer(c) or (c.is_space() and words.ends_with("»")))
+  (quoted, closers) = unicode.split_suffix_where(words, is_closer)
+  sentence = unicode.split_suffix_where(quoted, c => c.is_space() and closers.starts_with("»")).0
   stop = sentence.last_bytes(4).chars.last() else return false
   if is_wide_stop(stop) { return true }
   if is_joined or not is_stop(stop) { return false }

@@ -34,3 +34,7 @@ tr -s ' \n' '\n\n' < long.txt | cmp - printed_words.txt
 # One paragraph of several megabytes takes no longer.
 awk 'BEGIN { print "MARA"; for (i = 0; i < 300000; i++) printf "On and on. " }' > monologue.txt
 test "$("$PROGRAM" monologue.txt --print pages | grep -c "MARA (CONT'D)")" -gt 1000
+
+# Nor does one that's all closing quotes, in which no sentence ends.
+awk 'BEGIN { print "MARA"; for (i = 0; i < 300000; i++) printf "»» " }' > quotes.txt
+test "$("$PROGRAM" quotes.txt --print pages | grep -c "MARA (CONT'D)")" -gt 400
