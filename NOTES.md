@@ -1,8 +1,14 @@
 # Notes
 
 ## Open questions
-- **What if a page can only end on a heading or a name?** That happens when the script itself stops on one, or when a whole page holds nothing else, as in an outline. SPEC.md says "never", so such a page ends with a `(CONTINUED)` line.
-- **Are transitions a type?** SPEC.md lists five types and they aren't among them, so `CUT TO:` is action.
+- **What if a page can only end on a heading or a name?** That happens when the script itself stops on one, or when a whole page holds nothing else, as in an outline or under a page's worth of blank lines. SPEC.md says "never", so such a page ends with a `(CONTINUED)` line. The blank lines could be dropped instead.
+- **Are transitions a type?** SPEC.md lists five types and they aren't among them, so `CUT TO:` is action, or speech if it's directly under dialogue.
+- **Should `McCOY` be a name by itself?** A new name has to be all in capitals, so that one must be chosen by hand once, or it's left off the scene list. Prefixes such as Mc and De could be allowed.
+- **Should a lower-case heading win under a line in capitals?** `FADE IN` directly over `int. bar` is read as a name and its speech, so that "Ext. 204, please." can be said.
+- **Whose is a hand-chosen speech with no name over it,** as after some action? It's nobody's: it adds no one to the scene list, and goes on overleaf under a bare `(CONT'D)`. It could be the last speaker's.
+- **Does a hand-chosen heading with no INT. or EXT. get locations completed?** Not now.
+- **Should an export ask before it replaces a file?** It replaces whatever has its name, even the export of another script with the same stem.
+- **Should a script open through a link that leaves the working folder?** It's refused. Allowing it means letting the program edit any file, in package.stet.
 
 ## Rules that must always hold
 1. No page ends on a scene heading or a speaker's name.
@@ -23,7 +29,7 @@ Types
 
 Pages
 - A page is 60 columns by 54 rows, under its number and a blank line. A form feed separates printed pages.
-- Headings and names are shown in capitals. Spaces before a line are ignored, a tab is shown as a space, and other control characters as `?`.
+- Headings and names are shown in capitals. Spaces before a line are ignored, a tab or a form feed is shown as a space, and other control characters as `?`.
 - A blank row is added between blocks where the writer left none. Blank lines at the top or bottom of a page aren't printed.
 - If a speech's first sentence doesn't fit, the speech moves to the next page. A direction stays with the words after it, unless the page has nowhere else to stop but a heading or a name. Action breaks between sentences too, with no marks.
 - A period after a common title or an initial doesn't end a sentence, and nor does the one in `No. 5`. Before a lower-case word, nor does an ellipsis (spaced or not), a closing quote or a common short form such as `etc.`
@@ -39,6 +45,6 @@ Suggestions and scenes
 Files
 - Changes are saved within two seconds, and on any exit. A save writes UTF-8 with LF line ends, and a file that isn't UTF-8 is refused.
 - If someone else has changed the file, this editor's version goes to `NAME.copy-N.txt` in the working folder from then on. The same happens if the last save fails, and if even that fails, the script is printed. In those cases the exit code is 1.
-- Once I've edited the script, Ctrl-S and any exit check that the file still has my version, even if it was saved earlier. A file that's been removed is written again.
+- Once I've edited the script, Ctrl-S and any exit check that the file still has my version, even if it was saved earlier. So if someone else has gone on from my version, I still get a copy. A file that's been removed is written again.
 - A script that's a link from the working folder to somewhere outside it is refused. Open it by its real path.
 - An export replaces the earlier export of that name. It's refused if a link makes that name the script itself.

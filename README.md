@@ -37,8 +37,8 @@ The script's file is plain text, as you typed it. A line whose type you chose be
 A proof covers the calls that return. That the code doesn't panic is only tested: indexes and the caret's place are checked as it runs, and a key that panics is dropped, leaving the script as it was.
 
 **Pages** (`pages.paginate`)
-- A page never ends on a heading or a name. It stops after one only at the end of the script, or if it holds nothing but headings and names and has no room for a row of what follows them. Then `(CONTINUED)` closes it.
-- A page has `(MORE)`, and the next repeats the speaker's name, exactly when a speech is split between them.
+- A page's text stops at a heading or a name only at the end of the script, or if it holds nothing but headings and names and has no room for a row of what follows them. Then `(CONTINUED)` closes it.
+- A page has `(MORE)`, and the next repeats the speaker's name, exactly when a speech is split between them. A speech with no name over it repeats none.
 - A split speech breaks at the end of a sentence, unless no sentence ends in the rows that the page has room for.
 - A split speech breaks in or after a direction only if the page has no action or speech to stop at.
 - A page goes on at least to the last row that fits in which a sentence, a speech or a paragraph ends. A direction's sentences don't count.
@@ -71,10 +71,10 @@ Comparing spellings of a name, the order of the speakers, and the report's text 
 
 **Saving**
 - Every change to the lines, including an undo or a redo, raises the revision by which the editor knows that there's something to save.
-- A revision is marked as saved only after a write has succeeded. Once the script has been edited, every save that succeeds has written the file or read it again. When the editor closes, the script is saved or else printed.
+- A revision is marked as saved only after a write has succeeded, and a save that fails leaves it unsaved. Once the script has been edited, every save that succeeds has written the file or read it again. When the editor closes, the script is saved or else printed.
 - Only a save, a conflict's copy and an export write files. A copy never replaces a file.
 
-What a save puts in the file, noticing somebody else's change, saving within two seconds, and keeping an export off the script are only tested. Those tests include a power cut or a disk error at each step of a save, a full disk, and two editors on one file. Two of these editors take turns by a lock. Another program doesn't take it, so a change that it makes in the instant between a save's last check and its rename would be lost.
+What a save puts in the file, noticing somebody else's change, saving within two seconds, and keeping an export off the script are only tested. Those tests include a power cut or a disk error at each step of a save, a full disk, and two editors on one file. Two of these editors take turns by a lock. Another program doesn't take it, so a change that it makes in the instant between a save's last check and its rename would be lost. The file isn't watched, so if someone replaces it after your last save, that's noticed only at your next edit, Ctrl-S or exit.
 
 ## What else is only tested
 Guessing a line's type, suggestions, what each key does, and keeping text within the margins.
