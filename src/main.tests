@@ -48,6 +48,15 @@ test "a script and its chosen types are there when it's opened again" with scena
   })
 }
 
+test "McCLANE is a speaker as it's typed, and is saved as it was typed" with scenarios {
+  scenarios.run(main, autostart: false, () => {
+    editor = open_editor()
+    press(editor, "McCLANE", " ".repeat(22) + "MCCLANE")
+    press(editor, "\rGo.{ctrl_s}", "Go.")
+    expect quit(editor) == 0 and read_file("play.txt") == "McCLANE\nGo.\n"
+  })
+}
+
 test "a script that isn't changed isn't written" with scenarios {
   scenarios.run(main, autostart: false, () => {
     expect quit(open_editor()) == 0 and read_file("play.txt") is none

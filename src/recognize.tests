@@ -40,6 +40,18 @@ test "capitals alone don't make a speaker" {
   expect kinds("BLACK\nINT. BAR") == "AH"
 }
 
+test "a prefix such as Mc excuses no other small letter, and overrules no choice" {
+  var lines = samples.lines(
+    "INT. LOBBY - NIGHT\nMcClane\nwaits.\n\nMcCLANE ducks\nGlass falls.\n\nMcCLANE\nStay down."
+  )
+  lines[7].chosen = :action
+  expect letters(lines) == "HAA.AA.AA"
+}
+
+test "a heading with a name like McCOY in it is in capitals" {
+  expect kinds("FADE IN\nINT. McCOY'S BAR\nRain.") == "AHA"
+}
+
 test "a sentence's punctuation rules out a name, whatever closes it" {
   for mark in ".!?…:;,-–—。！？".chars {
     for closer in ["", "'", "’", `"`, "”", "»", " »", "]", "」", "'”"] {

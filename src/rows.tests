@@ -23,6 +23,21 @@ test "each type has its margins, and gets the space above it that the writer lef
   ]
 }
 
+test "a name like McCLANE is set all in capitals" {
+  expect set("HOLLY\nJohn?\nMcCLANE\n(whispering)\nStay down.\n\nDR. DeLUCA (V.O.)\nHe is gone.")
+    == [
+      "                      HOLLY",
+      "          John?",
+      "",
+      "                      MCCLANE",
+      "                (whispering)",
+      "          Stay down.",
+      "",
+      "                      DR. DELUCA (V.O.)",
+      "          He is gone.",
+    ]
+}
+
 test "a heading that wraps has no gap inside it" {
   expect set("INT. {"A".repeat(55)} - DAY") == ["INT. {"A".repeat(55)}", "- DAY"]
 }

@@ -31,6 +31,15 @@ test "a shout in quotes isn't someone who speaks" {
   expect reported("INT. BAR\nMARA\nHe said:\n'GET OUT!'\nSo I did.") == "1. INT. BAR\n   MARA\n"
 }
 
+test "McCLANE and DeLUCA speak" {
+  text = "INT. LOBBY - NIGHT\nHOLLY\nJohn?\nMcCLANE\n(whispering)\nStay down.\n\nDR. DeLUCA (V.O.)\nHe is gone."
+  expect reported(text) == "1. INT. LOBBY - NIGHT\n   HOLLY, MCCLANE, DR. DELUCA\n"
+}
+
+test "a heading with a name like McCOY in it is listed under a label" {
+  expect reported("FADE IN\nINT. McCOY'S BAR\nRain.") == "1. INT. MCCOY'S BAR\n   (nobody speaks)\n"
+}
+
 test "an opening is listed only if someone speaks in it" {
   expect reported("VOICE\nListen.") == "Before the first scene\n   VOICE\n"
   expect reported("FADE IN:").is_empty() and reported("").is_empty()

@@ -31,6 +31,10 @@ test "what's typed narrows the names, in any case" {
   expect offered(earlier + each("MARA", "Mara walks", "m ")).is_empty()
 }
 
+test "a name like McCLANE is offered, all in capitals" {
+  expect offered("McCLANE\nGo.\n\n" + each("", "Mc", "McCL", "mcc")) == ["MCCLANE"]
+}
+
 test "no name is offered where speech is due, or against a chosen type" {
   expect offered(earlier + each("AL\n", "AL\n(low)\nM")).is_empty()
   expect offered(earlier + "M", :action).is_empty()
