@@ -52,6 +52,52 @@ test "a heading with a name like McCOY in it is in capitals" {
   expect kinds("FADE IN\nINT. McCOY'S BAR\nRain.") == "AHA"
 }
 
+// The tests below put a word for the @ in each of these names, and the name in each of these
+// places.
+const name_forms: List<Text> = [
+  "@", " @ JR.", "DR. @", "DR.@", "ÉVA @'S SON", "LEE-@", "@/@", "AL ‘@’",
+]
+
+const places_for_capitals: List<Text> = [
+  "@",
+  "@\n",
+  "@\nGo.",
+  "JON\nHi.\n@ (V.O.)\nGo.",
+  "FADE IN\nINT.@\nRain.",
+  "JON\n(low)\nEXT. @",
+]
+
+const prefixes: List<Text> = ["Mc", "Mac", "De", "Di", "Du", "La", "Le"]
+
+// Returns the types of each such script, while its last line is being typed.
+fn kinds_with_word(word: Str) -> List<Text> {
+  places_for_capitals.flat_map(place => name_forms.map(form => {
+    kinds(place.replace("@", form.replace("@", word)), typing: place.count("\n"))
+  }))
+}
+
+test "a prefix before capitals is read as capitals are, in any word of a name or a heading" {
+  word = each(prefixes) + each("COY", "X", "ÉON", "E\u{301}ON")
+  expect kinds_with_word(word) == kinds_with_word("SMITH")
+}
+
+test "any other small letter keeps a word from being in capitals" {
+  expected = kinds_with_word("Smith")
+  for prefix in prefixes {
+    for form in ["@", "@ COY", "@-COY", "@2", "@coy", "@Coy", "@COy", "@@COY", "@CO@Y"] {
+      expect kinds_with_word(form.replace("@", prefix)) == expected
+    }
+
+    for start in ["A", "É", "E\u{301}", "2"] {
+      expect kinds_with_word("{start}{prefix}COY") == expected
+    }
+  }
+
+  for other in ["mc", "mC", "MaC", "MAc", "Ma", "de", "Da", "Del", "Van"] {
+    expect kinds_with_word("{other}COY") == expected
+  }
+}
+
 test "a sentence's punctuation rules out a name, whatever closes it" {
   for mark in ".!?…:;,-–—。！？".chars {
     for closer in ["", "'", "’", `"`, "”", "»", " »", "]", "」", "'”"] {
