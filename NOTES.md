@@ -3,7 +3,6 @@
 ## Open questions
 - **What if a page can only end on a heading or a name?** That happens when the script itself stops on one, or when a whole page holds nothing else, as in an outline or under a page's worth of blank lines. SPEC.md says "never", so such a page ends with a `(CONTINUED)` line. The blank lines could be dropped instead.
 - **Are transitions a type?** SPEC.md lists five types and they aren't among them, so `CUT TO:` is action, or speech if it's directly under dialogue.
-- **Should `McCOY` be a name by itself?** A new name has to be all in capitals, so that one must be chosen by hand once, or it's left off the scene list. Prefixes such as Mc and De could be allowed.
 - **Should a lower-case heading win under a line in capitals?** `FADE IN` directly over `int. bar` is read as a name and its speech, so that "Ext. 204, please." can be said.
 - **Whose is a hand-chosen speech with no name over it,** as after some action? It's nobody's: it adds no one to the scene list, and goes on overleaf under a bare `(CONT'D)`. It could be the last speaker's.
 - **Does a hand-chosen heading with no INT. or EXT. get locations completed?** Not now.
@@ -23,6 +22,7 @@
 Types
 - A heading opens with INT, EXT, INT/EXT or I/E and a period or a space, in any case. Directly under a name or a direction, it has to be in capitals.
 - A speaker is a name of up to 38 columns with a line directly under it. It's in capitals, or is someone who has spoken earlier. It may have extensions such as `(V.O.)`, and doesn't end in a sentence's punctuation.
+- Wherever a name or a heading has to be in capitals, a word may begin with Mc, Mac, De, Di, Du, La or Le, spelled just so, directly before a capital. Its other letters must be capitals. A word is a run of letters and digits, so `LEE-McCOY` has two.
 - While a name is being typed, it's laid out as a speaker before it has any speech. If the caret moves away or the script is exported first, it becomes action, and the page breaks follow.
 - In dialogue, a line that's all in parentheses is a direction, and any other line that isn't a heading or a speaker is speech. Everything else is action.
 - Both halves of a split line keep its chosen type. Two lines of text with different chosen types can't be joined. A blank line's choice goes when the line does.
@@ -38,7 +38,7 @@ Pages
 Suggestions and scenes
 - The likeliest speakers are the others in this scene's conversation, latest first, then known speakers whom its action names, then the rest. Whoever spoke last comes at the end, or after some action, before those who aren't in the scene.
 - A location is what's between a heading's opener and its last dash. The latest is offered first.
-- Suggestions appear only while typing at the end of a line, and only Tab accepts one. An accepted name that wouldn't be recognized is marked as a speaker.
+- Suggestions appear only while typing at the end of a line, and only Tab accepts one. That writes the whole line in capitals, so `McC` becomes `MCCLANE`. An accepted name that wouldn't be recognized is marked as a speaker.
 - The scene list ignores case and extensions. A name with only a direction doesn't speak. Speech before the first heading is listed under "Before the first scene".
 - While the scene list is open, the keys that save, export and quit work, and those that edit do nothing.
 

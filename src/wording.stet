@@ -12,6 +12,8 @@ const abbreviations: List<Text> = [
   "mrs", "ms", "mt", "prof", "pvt", "rev", "sen", "sgt", "sr", "st", "vs",
 ]
 
+const name_prefixes: List<Text> = ["Mc", "Mac", "De", "Di", "Du", "La", "Le"]
+
 // Returns what follows the INT. or EXT. of a scene heading, or none if the line has no such opener.
 pub fn after_opener(text: Str) -> Str? {
   line = unicode.split_prefix_where(text, c => c.is_space()).1
@@ -52,8 +54,26 @@ pub fn is_parenthesized(text: Str) -> Bool {
   line.starts_with("(")
 }
 
+// Whether the text is in capitals, as a screenwriter types them. That includes McCOY and DeLUCA.
 pub fn is_in_capitals(text: Str) -> Bool {
-  not text.chars.any(c => unicode.is_lower(c)) and text.chars.any(c => unicode.is_upper(c))
+  words = unicode.split_where(text, c => not is_in_word(c))
+  not words.any(word => without_name_prefix(word).chars.any(c => unicode.is_lower(c)))
+    and text.chars.any(c => unicode.is_upper(c))
+}
+
+// An accent may be a character of its own.
+fn is_in_word(c: Char) -> Bool {
+  unicode.is_letter(c) or c.is_digit() or unicode.category(c) is :nonspacing_mark
+}
+
+// A prefix counts only directly before a capital.
+fn without_name_prefix(word: Str) -> Str {
+  for prefix in name_prefixes {
+    rest = word.strip_prefix(prefix) else continue
+    if rest.chars.first() is some(c) and unicode.is_upper(c) { return rest }
+  }
+
+  word
 }
 
 // Returns a speaker's line without its extensions, such as (V.O.) or (CONT'D).
