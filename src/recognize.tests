@@ -117,6 +117,11 @@ test "what follows a name or a direction is said, however it looks" {
   expect kinds("MARA\nExt. 204, please.") == "NS"
 }
 
+test "a label over a heading in lower case is action" {
+  expect kinds("COLD OPEN\nint. bar - night\nRain hammers the glass.\n\nMARA\nYou are late.")
+    == "AHA.NS"
+}
+
 test "parentheses make a direction only in dialogue, and only around the whole line" {
   expect kinds("(A note.)\n\nMARA\n(laughs) Fine.\n(still typ") == "A.NSD"
 }

@@ -40,6 +40,21 @@ test "a heading with a name like McCOY in it is listed under a label" {
   expect reported("FADE IN\nINT. McCOY'S BAR\nRain.") == "1. INT. MCCOY'S BAR\n   (nobody speaks)\n"
 }
 
+test "a label doesn't swallow the scene under it" {
+  expect reported("COLD OPEN\nint. bar - night\nRain hammers the glass.\n\nMARA\nYou are late.")
+    == "1. INT. BAR - NIGHT\n   MARA\n"
+}
+
+test "speech that's like a heading begins no scene" {
+  var lines = samples.lines(
+    "INT. HOTEL - DAY\nMARA\nExt. 204, please.\nJON\nExt. 204 - the night desk.\nMARA\nint. bar - night"
+  )
+  lines[6].chosen = :speech
+  elements = recognize.elements(lines)
+  expect elements.count(element => element.kind is :speech) == 3
+  expect report(elements) == "1. INT. HOTEL - DAY\n   MARA, JON\n"
+}
+
 test "an opening is listed only if someone speaks in it" {
   expect reported("VOICE\nListen.") == "Before the first scene\n   VOICE\n"
   expect reported("FADE IN:").is_empty() and reported("").is_empty()
