@@ -122,6 +122,71 @@ test "a label over a heading in lower case is action" {
     == "AHA.NS"
 }
 
+const dashes: List<Text> = ["-", "--", "–", "—"]
+
+const times: List<Text> = [
+  "day", "night", "morning", "afternoon", "evening", "dawn", "dusk", "later", "continuous",
+]
+
+// Returns the types with this line under a label, a name in dialogue, a direction and a chosen
+// name.
+fn kinds_where_speech_is_due(line: Str) -> Text {
+  var lines = samples.lines(
+    "COLD OPEN\n{line}\nRain.\n\nAL\nHi.\nJON\n{line}\n\nAL\n(low)\n{line}\n\nAl\n{line}"
+  )
+  lines[lines.size - 2].chosen = :speaker
+  letters(lines)
+}
+
+test "an opener, a dash and a time make a heading under any line, in any case" {
+  for start in [
+    "int. bar",
+    " Ext bar",
+    "i/e. car - back seat",
+    "Int./Ext.van",
+    "INT. BAR",
+    "int.",
+  ] {
+    for dash in dashes {
+      for time in times {
+        title_case = time[..1].upper_ascii() + time[1..]
+        for ending in [
+          " {dash} {time}",
+          "  {dash}  {title_case}  ",
+          "\t{dash}\u{a0}{time.upper_ascii()}",
+        ] {
+          expect kinds_where_speech_is_due(start + ending) == "AHA.NSSH.NDH.NH"
+        }
+      }
+    }
+  }
+}
+
+test "a line that lacks the opener, the spaced dash or the final time is still said" {
+  for form in [
+    "ext. 204 night",
+    "ext. 204@night",
+    "ext. 204 @night",
+    "ext. 204@ night",
+    "ext.@ night",
+    "ext. 204 @-- night",
+    "ext. 204 @",
+    "ext. 204 @ noon",
+    "ext. 204 @ tonight",
+    "ext. 204 @ nights",
+    "ext. 204 @ night.",
+    "ext. 204 @ at night",
+    "ext. 204 @ night desk",
+    "ext. 204 @ night @ please",
+    "extra @ night",
+    "see you @ later",
+  ] {
+    for dash in dashes {
+      expect kinds_where_speech_is_due(form.replace("@", dash)) == "NSS.NSNS.NDS.NS"
+    }
+  }
+}
+
 test "parentheses make a direction only in dialogue, and only around the whole line" {
   expect kinds("(A note.)\n\nMARA\n(laughs) Fine.\n(still typ") == "A.NSD"
 }
