@@ -3,7 +3,6 @@
 ## Open questions
 - **What if a page can only end on a heading or a name?** That happens when the script itself stops on one, or when a whole page holds nothing else, as in an outline or under a page's worth of blank lines. SPEC.md says "never", so such a page ends with a `(CONTINUED)` line. The blank lines could be dropped instead.
 - **Are transitions a type?** SPEC.md lists five types and they aren't among them, so `CUT TO:` is action, or speech if it's directly under dialogue.
-- **Should a lower-case heading win under a line in capitals?** `FADE IN` directly over `int. bar` is read as a name and its speech, so that "Ext. 204, please." can be said.
 - **Whose is a hand-chosen speech with no name over it,** as after some action? It's nobody's: it adds no one to the scene list, and goes on overleaf under a bare `(CONT'D)`. It could be the last speaker's.
 - **Does a hand-chosen heading with no INT. or EXT. get locations completed?** Not now.
 - **Should an export ask before it replaces a file?** It replaces whatever has its name, even the export of another script with the same stem.
@@ -20,7 +19,8 @@
 
 ## Other rules
 Types
-- A heading opens with INT, EXT, INT/EXT or I/E and a period or a space, in any case. Directly under a name or a direction, it has to be in capitals.
+- A heading opens with INT, EXT, INT/EXT or I/E and a period or a space, in any case. Directly under a direction, a name or a line that could be one, it also has to be in capitals or end in a dash and a time. A label over such a heading, as `COLD OPEN` might be, is action.
+- That dash is `-`, `--`, `–` or `—`, with space on each side. The time is day, night, morning, afternoon, evening, dawn, dusk, later or continuous, in any case, with nothing but spaces after it.
 - A speaker is a name of up to 38 columns with a line directly under it. It's in capitals, or is someone who has spoken earlier. It may have extensions such as `(V.O.)`, and doesn't end in a sentence's punctuation.
 - Wherever a name or a heading has to be in capitals, a word may begin with Mc, Mac, De, Di, Du, La or Le, spelled just so, directly before a capital. Its other letters must be capitals. A word is a run of letters and digits, so `LEE-McCOY` has two.
 - While a name is being typed, it's laid out as a speaker before it has any speech. If the caret moves away or the script is exported first, it becomes action, and the page breaks follow.

@@ -30,12 +30,13 @@ fn guess(lines: [Line], index: Size, above: Kind?, cast: Set<Text>, typing: Size
   is_in_dialogue = above is some(kind) and kind.is_dialogue()
   awaits_speech = above is some(:speaker | :direction)
 
-  // "Ext. 204, please." is something to say.
-  if wording.after_opener(text) is not none
-      and (not awaits_speech or wording.is_in_capitals(text)) {
-    return :heading
+  is_heading = if awaits_speech {
+    wording.is_sure_heading(text)
+  } else {
+    wording.after_opener(text) is not none
   }
 
+  if is_heading { return :heading }
   if is_in_dialogue and wording.is_parenthesized(text) { return :direction }
   if not awaits_speech and is_speaker(lines, index, cast, typing) { return :speaker }
   if is_in_dialogue { :speech } else { :action }
@@ -63,5 +64,5 @@ fn is_speaker(lines: [Line], index: Size, cast: Set<Text>, typing: Size?) -> Boo
 
 fn could_be_said(line: Line) -> Bool {
   if line.chosen is some(kind) { return kind.is_under_name() }
-  wording.after_opener(line.text) is none or not wording.is_in_capitals(line.text)
+  not wording.is_sure_heading(line.text)
 }

@@ -7,6 +7,10 @@ const heading_openers: List<Text> = [
   "INT./EXT", "EXT./INT", "INT/EXT", "EXT/INT", "I/E", "INT", "EXT",
 ]
 
+const times_of_day: List<Text> = [
+  "day", "night", "morning", "afternoon", "evening", "dawn", "dusk", "later", "continuous",
+]
+
 const abbreviations: List<Text> = [
   "adm", "capt", "cmdr", "col", "cpl", "det", "dr", "gen", "gov", "insp", "jr", "lt", "maj", "mr",
   "mrs", "ms", "mt", "prof", "pvt", "rev", "sen", "sgt", "sr", "st", "vs",
@@ -27,10 +31,24 @@ pub fn after_opener(text: Str) -> Str? {
   none
 }
 
+// Whether the line is a heading even where speech is due. An opener isn't enough for that, since
+// "Ext. 204, please." is something to say.
+pub fn is_sure_heading(text: Str) -> Bool {
+  after_opener(text) is not none and (ends_in_time_of_day(text) or is_in_capitals(text))
+}
+
+fn ends_in_time_of_day(text: Str) -> Bool {
+  words = unicode.words(text)
+  [dash, time] = words.last_items(2) else return false
+  is_dash(dash) and times_of_day.has(time.lower_ascii())
+}
+
+fn is_dash(word: Str) -> Bool { word is "-" | "--" | "–" | "—" }
+
 // Returns a heading's location, which is between its opener and the dash before the time of day.
 pub fn location(heading: Str) -> Text {
   words = unicode.words(after_opener(heading) else heading)
-  dash = words.find_last_where(word => word is "-" | "--" | "–" | "—")
+  dash = words.find_last_where(word => is_dash(word))
   standard_form(words[..dash else words.size].join(" "))
 }
 
