@@ -47,6 +47,33 @@ test "a speech isn't split at a period that's inside a sentence" {
   expect paged("MARA\nGo. {start} {"on and ".repeat(12)}on.", 3)[0] == "MARA|Go.|(MORE)"
 }
 
+test "a long speech in German quotes breaks between its sentences" {
+  sentence = "„Geh jetzt nach Hause und komm bitte nie wieder hierher zurück zu uns allen.“"
+  sheets = paged("MARA\n" + "{sentence} ".repeat(39) + sentence, standard_height)
+  expect sheets[0].ends_with("allen.“|(MORE)") and sheets[1].starts_with("<MARA>|„Geh jetzt")
+}
+
+// Returns the pages of a script in which the first has room for two rows of this speech and (MORE).
+fn paged_at_foot(speech: Str) -> List<Text> {
+  paged("Regen.\n".repeat(49) + "\nMARA\n{speech}", standard_height)
+}
+
+test "a speech breaks after each kind of German closing quote" {
+  quotation = each("„Geh nach Hause.“", "»Geh nach Hause.«", "‚Geh nach Hause.‘")
+  sheets = paged_at_foot(
+    "Er sagte: {quotation} Dann ging er ohne ein weiteres Wort die lange Treppe hinunter und hinaus in den Regen."
+  )
+  expect sheets[0].ends_with("|Er sagte: {quotation}|(MORE)")
+  expect sheets[1].starts_with("<MARA>|Dann ging er ohne ein weiteres Wort|")
+}
+
+test "a French opening quote goes overleaf with its words" {
+  sheets = paged_at_foot(
+    "Il partit. « Rentre chez toi et ne reviens plus jamais dans cette ville, tu entends, plus jamais, tant que je vivrai. »"
+  )
+  expect sheets[0].ends_with("|Il partit.|(MORE)") and sheets[1].starts_with("<MARA>|« Rentre")
+}
+
 test "a speech that just fits isn't split" {
   expect paged("MARA\nOne.\nTwo.\n\nRain.", 3) == ["MARA|One.|Two.", "Rain."]
 }

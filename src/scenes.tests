@@ -31,6 +31,10 @@ test "a shout in quotes isn't someone who speaks" {
   expect reported("INT. BAR\nMARA\nHe said:\n'GET OUT!'\nSo I did.") == "1. INT. BAR\n   MARA\n"
 }
 
+test "a shout in German quotes isn't someone who speaks" {
+  expect reported("INT. BAR\nMARA\nEr schrie:\n„RAUS!“\nIch ging.") == "1. INT. BAR\n   MARA\n"
+}
+
 test "McCLANE and DeLUCA speak" {
   text = "INT. LOBBY - NIGHT\nHOLLY\nJohn?\nMcCLANE\n(whispering)\nStay down.\n\nDR. DeLUCA (V.O.)\nHe is gone."
   expect reported(text) == "1. INT. LOBBY - NIGHT\n   HOLLY, MCCLANE, DR. DELUCA\n"
