@@ -108,6 +108,18 @@ test "a sentence's punctuation rules out a name, whatever closes it" {
   expect kinds("{each("DARLIN'", "JON ‘DOC’", "GUARD [2]")}\nHello.") == "NS"
 }
 
+test "a German closing quote rules out a name just when it closes a sentence" {
+  quote = each("“", "‘", "«")
+  for closers in ["{quote}", "{quote}“", "’{quote}", "{quote}]", " »{quote}"] {
+    for stop in ".!?…。！？".chars {
+      expect kinds("„RAUS{stop}{closers}\nRauch.") == "AA"
+      expect kinds("„RAUS{stop}{closers} (laut)\nRauch.") == "AA"
+    }
+  }
+
+  expect kinds("JON „DOC{quote}\nHallo.") == "NS"
+}
+
 test "someone who has spoken is recognized in lower case" {
   expect kinds("mara\nHi.\n\nMARA\nHi.\n\nmara\nHi.") == "AA.NS.NS"
 }

@@ -52,3 +52,39 @@ test "a sentence ends at its end, and nowhere inside it" {
     }
   }
 }
+
+// Expects a sentence's end at each | and nowhere else, with this quote in place of each @.
+fn expect_ends(form: Str, quote: Str) {
+  expected = form.replace("@", quote)
+  expect marked(expected.replace("|", "")) == expected
+}
+
+test "a German closing quote counts as ” does, after any stop and among any closing marks" {
+  quote = each("”", "“", "‘", "«")
+  for closers in ["@", "@@", "‘@", "@«", ")@", "@)", "’@]", "»@", `@"`] {
+    for stop in [".", "!", "?", "?!", "…", "..."] {
+      expect_ends("„Geh{stop}{closers}  |Dann ging er{stop}{closers}|", quote)
+      expect_ends("„Geh{stop}{closers} sagt er. |„Nein{stop}{closers}, Jon", quote)
+    }
+
+    expect_ends("行け。{closers} |なぜ！？{closers}|", quote)
+    expect_ends("Im „Adler{closers} Bier, „Wein,{closers} Tee", quote)
+  }
+}
+
+test "an opening quote ends no sentence, and stays with the words after it" {
+  for form in [
+    "Go. |@Now",
+    "Go. |@ Now",
+    "Go. |@@ Now",
+    "Go.” |(@ Now",
+    "Go. » |@ Now",
+    "Go. |@",
+    "Go.@Now",
+    "行け。|@今",
+    "行け。」|@@今",
+    "行け。|@”今",
+  ] {
+    for quote in ["“", "‘", "«"] { expect_ends(form, quote) }
+  }
+}
