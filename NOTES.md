@@ -33,6 +33,7 @@ Pages
 - A blank row is added between blocks where the writer left none. Blank lines at the top or bottom of a page aren't printed.
 - If a speech's first sentence doesn't fit, the speech moves to the next page. A direction stays with the words after it, unless the page has nowhere else to stop but a heading or a name. Action breaks between sentences too, with no marks.
 - A period after a common title or an initial doesn't end a sentence, and nor does the one in `No. 5`. Before a lower-case word, nor does an ellipsis (spaced or not), a closing quote or a common short form such as `etc.`
+- `“`, `‘` and `«` close a quotation when they come directly after a sentence's stop or its other closing marks, and only closing marks lie between them and the next space or the line's end. They then count as `”` does, so a sentence can end after them, and `„RAUS!“` isn't a name.
 - A repeated name that's too long for one row is cut short. The screen leaves out the last page's `(CONTINUED)`.
 
 Suggestions and scenes

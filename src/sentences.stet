@@ -1,6 +1,6 @@
 // Finds where sentences end.
 import unicode
-import ./wording { is_closer, is_wide_stop }
+import ./wording { is_closer, is_stop, is_wide_stop, may_close }
 
 // Unlike a title, these may be a sentence's last word.
 const short_forms: List<Text> = [
@@ -36,11 +36,14 @@ fn is_between_sentences(before: Str, after: Str) -> Bool {
   if is_joined and next is some(c) and (is_closer(c) or is_wide_stop(c)) { return false }
   if starts_with_lone_mark(after) { return false }
 
-  // French has a space before its closing quote.
-  (quoted, closers) = unicode.split_suffix_where(words, is_closer)
-  sentence = unicode.split_suffix_where(quoted, c => c.is_space() and closers.starts_with("»")).0
+  // With words joined to it, as in `。“今`, a quote that could close a quotation opens one.
+  (sentence, closers) =
+    wording.split_closers(words, c => if is_joined { is_closer(c) } else { may_close(c) })
   stop = sentence.last_bytes(4).chars.last() else return false
-  if is_wide_stop(stop) { return true }
+  if is_wide_stop(stop) {
+    return not (is_joined and has_only_closers_before_space(after))
+  }
+
   if is_joined or not is_stop(stop) { return false }
 
   // These don't end the sentence in `Well... maybe`, `"Why?" she asks` or `Oak Ave. and`.
@@ -51,6 +54,12 @@ fn is_between_sentences(before: Str, after: Str) -> Bool {
   if word == "No." and next is some(c) and c.is_digit() { return false }
 
   not wording.is_abbreviation(word)
+}
+
+// The line's end counts as a space.
+fn has_only_closers_before_space(text: Str) -> Bool {
+  rest = unicode.split_prefix_where(text, may_close).1
+  rest.first_chars(1).chars.all(c => c.is_space())
 }
 
 // A mark with spaces around it, as in `Well . . .` or `« Pars. »`, belongs to the words before it.
@@ -67,7 +76,5 @@ fn last_word(text: Str) -> Str {
 }
 
 fn is_joiner(c: Char) -> Bool { c is '-' | '–' | '—' | '/' | '…' }
-
-fn is_stop(c: Char) -> Bool { c is '.' | '!' | '?' | '…' }
 
 fn is_opener(c: Char) -> Bool { c is '"' | '\'' | '(' | '[' | '“' | '‘' | '«' | '¿' | '¡' }

@@ -117,7 +117,15 @@ pub fn has_name_shape(text: Str) -> Bool {
   if text.cut('(').1 is some(extension) and not is_parenthesized("({extension}") { return false }
   if name.ends_with(`"`) or name.ends_with("”") or is_wide_stop(last) { return false }
   if last is '!' | '?' | ':' | ';' | ',' | '-' | '–' | '—' | '…' { return false }
+  if ends_in_closed_sentence(name) { return false }
   (last != '.' or is_abbreviation(last_word)) and unicode.display_width(name) <= Kind.speaker.width
+}
+
+// Whether the text ends in a stop and its closing marks, as „RAUS!“ does.
+fn ends_in_closed_sentence(text: Str) -> Bool {
+  (sentence, closers) = split_closers(text, may_close)
+  if closers.is_empty() { return false }
+  sentence.chars.last() is some(c) and (is_stop(c) or is_wide_stop(c))
 }
 
 // Whether a word's final period belongs to the word, as in Dr., J. or a.m.
@@ -131,6 +139,18 @@ pub fn is_abbreviation(word: Str) -> Bool {
 }
 
 pub fn is_closer(c: Char) -> Bool { c is '"' | '\'' | ')' | ']' | '”' | '’' | '»' | '」' | '』' }
+
+// These close a German quotation, but open an English or a French one. So they count as closers
+// only in a run of closing marks that goes from a sentence's stop to a space or the line's end.
+pub fn may_close(c: Char) -> Bool { is_closer(c) or c is '“' | '‘' | '«' }
+
+// Returns a text's words, and the closing marks after them. French has a space between the two.
+pub fn split_closers(text: Str, closes: fn(Char) -> Bool) -> (Str, Str) {
+  (quoted, closers) = unicode.split_suffix_where(text, closes)
+  (unicode.split_suffix_where(quoted, c => c.is_space() and closers.starts_with("»")).0, closers)
+}
+
+pub fn is_stop(c: Char) -> Bool { c is '.' | '!' | '?' | '…' }
 
 // Chinese and Japanese put no space after these.
 pub fn is_wide_stop(c: Char) -> Bool { c is '。' | '！' | '？' }

@@ -38,3 +38,7 @@ test "$("$PROGRAM" monologue.txt --print pages | grep -c "MARA (CONT'D)")" -gt 1
 # Nor does one that's all closing quotes, in which no sentence ends.
 awk 'BEGIN { print "MARA"; for (i = 0; i < 300000; i++) printf "»» " }' > quotes.txt
 test "$("$PROGRAM" quotes.txt --print pages | grep -c "MARA (CONT'D)")" -gt 400
+
+# Nor does a run of quotes that could be closing a sentence, until a letter shows that they open one.
+awk 'BEGIN { printf "MARA\n行け。"; for (i = 0; i < 300000; i++) printf "“«"; print "x" }' > openers.txt
+test "$("$PROGRAM" openers.txt --print pages | grep -c "MARA (CONT'D)")" -gt 300
