@@ -67,6 +67,13 @@ test "a speech breaks after each kind of German closing quote" {
   expect sheets[1].starts_with("<MARA>|Dann ging er ohne ein weiteres Wort|")
 }
 
+test "a speech isn't split at a title that opens a German quotation" {
+  sheets = paged_at_foot(
+    "Er kam. „Dr. Roth wartet schon seit Stunden unten vor dem Haus im Regen und will dich endlich unter vier Augen sprechen.“"
+  )
+  expect sheets[0].ends_with("|Er kam.|(MORE)")
+}
+
 test "a French opening quote goes overleaf with its words" {
   sheets = paged_at_foot(
     "Il partit. « Rentre chez toi et ne reviens plus jamais dans cette ville, tu entends, plus jamais, tant que je vivrai. »"
