@@ -75,6 +75,13 @@ test "a German closing quote counts as ” does, after any stop and among any cl
   }
 }
 
+test "a title, an initial or a short form is seen behind any opening quotes" {
+  quote = each(`"`, "'", "“", "‘", "«", "„", "‚", "»", "„‚", "(»")
+  for subject in ["Dr. Ray", "Prof. Ray", "J.-P. Roy", "z.B. Al", "No. 5", "etc. and"] {
+    expect_ends("Go. |@{subject} now.|", quote)
+  }
+}
+
 test "an opening quote ends no sentence, and stays with the words after it" {
   for form in [
     "Go. |@Now",
