@@ -77,4 +77,6 @@ fn last_word(text: Str) -> Str {
 
 fn is_joiner(c: Char) -> Bool { c is '-' | '–' | '—' | '/' | '…' }
 
-fn is_opener(c: Char) -> Bool { c is '"' | '\'' | '(' | '[' | '“' | '‘' | '«' | '¿' | '¡' }
+fn is_opener(c: Char) -> Bool {
+  c is '"' | '\'' | '(' | '[' | '“' | '‘' | '«' | '„' | '‚' | '»' | '¿' | '¡'
+}
