@@ -81,6 +81,13 @@ test "a French opening quote goes overleaf with its words" {
   expect sheets[0].ends_with("|Il partit.|(MORE)") and sheets[1].starts_with("<MARA>|« Rentre")
 }
 
+test "a French closing quote inside a German one doesn't begin a page" {
+  sheets = paged_at_foot(
+    "Geh. „Sie schrieb mir gestern nur flüchtig diese Worte: « Pars vite. »“ Dann ging er die lange Treppe hinunter und hinaus."
+  )
+  expect sheets[0].ends_with("|Geh.|(MORE)")
+}
+
 test "a speech that just fits isn't split" {
   expect paged("MARA\nOne.\nTwo.\n\nRain.", 3) == ["MARA|One.|Two.", "Rain."]
 }
