@@ -75,6 +75,12 @@ test "a German closing quote counts as ” does, after any stop and among any cl
   }
 }
 
+test "a sentence's spaced last mark stays with it, whatever closes it" {
+  for closers in ["", "”", "“", "‘", "«", "»", `"`, ")", "‘“)"] {
+    expect_ends("« Pars. »@ |Well . . .@ |Quoi ? !@|", closers)
+  }
+}
+
 test "a title, an initial or a short form is seen behind any opening quotes" {
   quote = each(`"`, "'", "“", "‘", "«", "„", "‚", "»", "„‚", "(»")
   for subject in ["Dr. Ray", "Prof. Ray", "J.-P. Roy", "z.B. Al", "No. 5", "etc. and"] {
