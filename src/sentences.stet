@@ -63,9 +63,12 @@ fn has_only_closers_before_space(text: Str) -> Bool {
 }
 
 // A mark with spaces around it, as in `Well . . .` or `« Pars. »`, belongs to the words before it.
+// Those two may have more closing marks after them.
 fn starts_with_lone_mark(text: Str) -> Bool {
-  [mark] = unicode.trim(text.first_chars(2)).char_list() else return false
-  is_stop(mark) or is_closer(mark)
+  mark = text.first_chars(1).chars.first() else return false
+  rest = text[mark.utf8_size()..]
+  if is_stop(mark) or mark == '»' { return has_only_closers_before_space(rest) }
+  is_closer(mark) and unicode.trim(rest.first_chars(1)).is_empty()
 }
 
 // A word needn't have a space before it, as in `him—Dr.` or `Well...Dr.`
