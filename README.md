@@ -26,12 +26,20 @@ Try typing this. A blank line ends a speech.
 | Ctrl-T | Choose the line's type by hand. Press it again for the next type, and in the end for automatic |
 | Alt-1 to Alt-5, Alt-0 | Choose heading, action, speaker, direction or speech at once, or automatic |
 | Ctrl-O | List who speaks in each scene, and jump to one |
-| Ctrl-E | Write `play.pages.txt` and `play.scenes.txt` in the working folder |
+| Ctrl-E | Write `play.pages.txt` and `play.scenes.txt` in the working folder, replacing any files of those names without asking |
 | Ctrl-Z, Ctrl-Y | Undo, redo |
 | Ctrl-S, Ctrl-Q | Save now, save and quit |
 | Arrows, Home, End, Page Up, Page Down, Ctrl-Home, Ctrl-End | Move |
 
 The script's file is plain text, as you typed it. A line whose type you chose begins with a tag such as `[speech] `, and has a dot beside it on the screen. NOTES.md has the finer rules.
+
+## Where the guesses stop
+Names, headings and the ends of sentences are guessed from wording. If a line gets the wrong type, choose it by hand.
+
+- **Names** are in capitals, unless they've spoken earlier. In a name or a heading, a word may begin with Mc, Mac, De, Di, Du, La or Le directly before a capital, as in `McCLANE` or `DR. DeLUCA`. It's shown all in capitals, and saved as you typed it. `McClane`, `De LUCA` and `VanDYKE` aren't recognized.
+- **Headings** open with INT, EXT or I/E, in any case. Directly under a name, a direction or a label such as `COLD OPEN`, one also has to be in capitals, or end in a dash and a time, as `int. bar - night` does. The dash is `-`, `--`, `–` or `—`, with space on each side. The times are day, night, morning, afternoon, evening, dawn, dusk, later and continuous. So `int. bar`, `int. bar - noon` and `int. bar - night.` are speech there, and the label becomes their speaker, while a spoken `Ext. 204 - later` is a heading.
+- **Sentences** end at `.`, `!`, `?`, `…` or a full-width stop, and any closing marks. One that ends like an initial or a title ("3-D.", "Main St.") isn't seen to end.
+- **The quotes `“`, `‘` and `«`** close a quotation only between a sentence's stop and the next space or the line's end, with nothing but closing marks around them, as in `„Geh.“` or `»Geh.«`. So a French opening quote with no space before it, as in `Alors...« Quoi ? »`, is taken to end a sentence, and a shout with no stop, such as `„RAUS“`, can be taken for a name.
 
 ## What's proved
 A proof covers the calls that return. That the code doesn't panic is only tested: indexes and the caret's place are checked as it runs, and a key that panics is dropped, leaving the script as it was.
