@@ -1,5 +1,10 @@
 # Notes
 
+## Open questions
+- Are the spaces around a line's words part of its "text"? I took it that they aren't, as elsewhere. So a line brings its choice along once all its words are selected, and loses it if a removal across lines leaves only spaces.
+- What if a whole line with no choice is pasted on a blank line that has one? It takes that choice, as typed text would. A line of text that brings its own choice keeps its own.
+- Should an undo bring back the selection too? It puts back the lines, their choices and the caret, and selects nothing.
+
 ## Rules that must always hold
 1. No page ends on a scene heading or a speaker's name.
 2. A speech that's split across pages breaks between sentences where it can, and the next page repeats the name, marked as continued.
@@ -8,6 +13,9 @@
 5. The page breaks that I see are the ones that get printed.
 6. The scene list has every scene, with everyone who speaks in it and nobody else.
 7. I never lose what I typed, and the editor never overwrites somebody else's changes to the script.
+8. Moving a scene changes only the order: no line is lost, added, reworded or given another type, and each scene keeps its speakers.
+9. Cutting and pasting never changes text outside the selection, or its chosen type.
+10. One undo puts back exactly what I had, choices included.
 
 ## Other rules
 Types
@@ -37,6 +45,24 @@ Suggestions and scenes
 - Suggestions appear only while typing at the end of a line, and only Tab accepts one. That writes the whole line in capitals, so `McC` becomes `MCCLANE`. An accepted name that wouldn't be recognized is marked as a speaker.
 - The scene list ignores case and extensions. A name with only a direction doesn't speak. Speech before the first heading is listed under "Before the first scene".
 - While the scene list is open, the keys that save, export and quit work, and those that edit do nothing.
+- Moving a scene swaps it with its neighbor, from its heading up to the next, blank lines included. The caret goes to the start of its heading. Whatever precedes the first heading stays first.
+- After a move, working from the top, a line of text that would be recognized differently gets its old type as a choice. No other line gets one.
+
+Selecting, cutting and pasting
+- For Ctrl-Left and Ctrl-Right, a word is a run of non-spaces. With no word to go to, they go to the script's start or end.
+- Page marks are never selected. A selected line end is shown as one highlighted space. Nothing is suggested while there's a selection.
+- Typing, Enter or a paste replaces the selection, and Backspace or Delete removes it. Esc drops it. So does Ctrl-O, Tab or any other key that moves or edits, which then acts at the caret. Copying, saving, exporting, and a search that's canceled or finds nothing all keep it.
+- A removal within one line keeps that line's choice. Across lines, a line with no text left loses its choice, and what remains is joined.
+- A line whose text was all selected brings its choice along, and joins any text where it lands as two lines do. Part of a line, or a paste from the terminal, is plain text.
+- A removal, replacement or paste that would leave text with two different choices in one line is refused, and the script, selection and clipboard stay as they were. Only the outcome counts, so Enter can replace a selection that Delete can't remove.
+- With nothing to cut, copy or paste, there's only a message. That goes for an empty paste from the terminal too.
+- Each cut, paste, removal, replacement or move is one step for undo. A word that's typed over a selection is undone whole, with the replacement.
+
+Finding
+- A search selects the first match that starts at or after the caret, going round to the top. A match lies within one line as it was typed, so tags and page marks never match.
+- Case is ignored letter by letter, so `ß` doesn't match `SS`. A match never parts a letter from its accent.
+- The prompt starts empty. Typing, Backspace and both kinds of paste edit its text, the keys that save, export and quit work, and the others do nothing. A paste's line breaks become spaces there, and any at its end are dropped.
+- Ctrl-G repeats the last search that was entered, even if it found nothing.
 
 Files
 - Changes are saved within two seconds, and on any exit. A save writes UTF-8 with LF line ends, and a file that isn't UTF-8 is refused.
