@@ -4,11 +4,14 @@ import ./layout { Layout }
 import ./recognize
 import ./scenes { Scene }
 import ./script { Kind, Line, Position }
+import ./search
 import ./suggest { Suggestion }
 
 pub type Motion =
   | left
   | right
+  | word_left
+  | word_right
   | rows(Int)  // down, or up if it's negative
   | row_start
   | row_end
@@ -181,10 +184,12 @@ fn App.destination(self, motion: Motion) -> Position? {
   match motion {
     :left => @document.before_caret()
     :right => @document.after_caret()
+    :word_left => search.word_before(@document.lines, caret) else script.start
+    :word_right => search.word_after(@document.lines, caret) else @document.end()
     :rows(distance) => @layout.row_from(caret, distance).place_at(@layout.elements, @column())
     :row_start => @layout.row_with(caret).position()
     :row_end => @layout.row_with(caret).place_at(@layout.elements, Int.max_value())
-    :script_start => Position { line: 0, offset: 0 }
+    :script_start => script.start
     :line(line) => Position { line, offset: 0 }
     :script_end => @document.end()
   }

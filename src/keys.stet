@@ -22,6 +22,8 @@ table shortcut(key: Key, mods: Mods) -> Command? {
   :delete    | :plain => :delete_forward
   :left      | :plain => :move(:left)
   :right     | :plain => :move(:right)
+  :left      | :ctrl  => :move(:word_left)
+  :right     | :ctrl  => :move(:word_right)
   :up        | :plain => :move(:rows(-1))
   :down      | :plain => :move(:rows(1))
   :home      | :plain => :move(:row_start)

@@ -5,6 +5,8 @@ import ./samples
 const up = "\x1b[A"
 const down = "\x1b[B"
 const left = "\x1b[D"
+const ctrl_left = "\x1b[1;5D"
+const ctrl_right = "\x1b[1;5C"
 const page_up = "\x1b[5~"
 const home = "\x1b[H"
 const end = "\x1b[F"
@@ -42,6 +44,15 @@ test "Home and End stay in their row of a line that wraps" {
   typed = "word ".repeat(14)
   expect screen_after(typed + home).cursor == (0, 1)
   expect screen_after(typed + up + end).cursor == (59, 0)
+}
+
+test "Ctrl-Left and Ctrl-Right go by words, and then to the script's start or end" {
+  typed = " Rain falls.\rWind too."
+  expect screen_after(typed + ctrl_left).cursor == (5, 1)
+  expect screen_after(typed + ctrl_left.repeat(3)).cursor == (5, 0)
+  expect screen_after(typed + ctrl_left.repeat(5) + "x").text().starts_with("x Rain")
+  expect screen_after(typed + ctrl_left.repeat(3) + ctrl_right).cursor == (0, 1)
+  expect screen_after(typed + ctrl_left + ctrl_right).cursor == (9, 1)
 }
 
 test "the page is centered, and scrolls to keep the caret in sight" {
