@@ -3,7 +3,7 @@ import ./document { Document }
 import ./layout { Layout }
 import ./recognize
 import ./scenes { Scene }
-import ./script { Kind, Line, Position }
+import ./script { Kind, Line, Position, Span }
 import ./search
 import ./suggest { Suggestion }
 
@@ -24,6 +24,9 @@ pub type Command =
   | delete_backward
   | delete_forward
   | move(Motion)
+  | select(Motion)
+  | select_all
+  | deselect
   | choose(Kind?)
   | choose_next
   | accept_suggestion
@@ -96,21 +99,34 @@ pub fn App.run(edit self, command: Command) {
     document.keeps_current_choice(old @document, @document)
   }
 
-  is_vertical = command is :move(:rows(_))
-  @goal_column = if is_vertical { @column() } else { none }
+  is_vertical = command is :move(:rows(_)) | :select(:rows(_))
+  if command is not :deselect {
+    @goal_column = if is_vertical { @column() } else { none }
+  }
+
   @notice.clear()
   match command {
-    :move(motion) => @move(motion)
+    :move(motion) => @move(motion, selects: false)
+    :select(motion) => @move(motion, selects: true)
+    :select_all => @select(Span { start: script.start, end: @document.end() })
+    :deselect => @document.deselect()
     :next_suggestion if not @suggestions.is_empty() => @suggestions.push(@suggestions.remove(0))
     else => @go_on_typing(command)
   }
 }
 
-fn App.move(edit self, motion: Motion) {
+fn App.move(edit self, motion: Motion, selects: Bool) {
   // The motion is over the rows that the writer sees, so it comes before they're laid out again.
   destination = @destination(motion)
   @stop_typing()
-  if destination is some(place) { @document.move_to(place) }
+  if not selects { @document.deselect() }
+  place = destination else return
+  if selects { @document.select_to(place) } else { @document.move_to(place) }
+}
+
+fn App.select(edit self, span: Span) {
+  @stop_typing()
+  @document.select(span)
 }
 
 fn App.go_on_typing(edit self, command: Command) {
@@ -119,6 +135,7 @@ fn App.go_on_typing(edit self, command: Command) {
     @notice = "Not joined: you chose different types for these lines."
   }
 
+  @document.deselect()
   if not @is_typing and @document.revision == revision { return }
   @is_typing = true
   @layout = Frozen.of(Layout(@document.lines, @document.caret.line))
@@ -137,9 +154,11 @@ pub fn App.stop_typing(edit self) {
 
 // Opens the list at the caret's scene.
 pub fn App.open_scene_list(edit self) {
-  claim not @is_typing and identical(@document, old @document)
+  claim not @is_typing and @document.selection() is none
+  claim @document.revision == old @document.revision and @document.caret == old @document.caret
 
   @stop_typing()
+  @document.deselect()
   all_scenes = scenes.list(@layout.elements)
   if all_scenes.is_empty() {
     @notice = "There are no scenes yet. Begin one with INT. or EXT."
@@ -167,7 +186,7 @@ fn apply(edit edited: Document, command: Command, suggestions: [Suggestion]) {
     :accept_suggestion => if suggestions.first() is some(first) {
       edited.rewrite_line(first.applied_to(edited.current_line()))
     }
-    :move(_) | :next_suggestion => {}
+    :move(_) | :select(_) | :select_all | :deselect | :next_suggestion => {}
   }
 }
 

@@ -1,11 +1,14 @@
-// The script as it's being edited: its lines, the caret, and every way to change them.
+// The script as it's being edited: its lines, the caret and selection, and every way to change
+// them.
 import unicode
-import ./script { Kind, Line, Position }
+import ./script { Kind, Line, Position, Span }
 
 // There's always at least one line, and the caret is in one.
 pub type Document {
   pub readonly lines: List<Line>,
   pub readonly caret: Position,
+  // The selection runs between this and the caret.
+  anchor: Position? = none,
   // This goes up with every change to the lines.
   pub readonly revision: Int = 0,
   // The steps are frozen because the event loop copies the Document for each key.
@@ -51,7 +54,29 @@ pub fn Document.move_to(edit self, place: Position) {
   require place.line < @lines.size and @lines[place.line].text.is_boundary(place.offset)
 
   @caret = place
+  @anchor = none
   @is_in_word = false
+}
+
+// Moves the caret, and extends the selection from where it was.
+pub fn Document.select_to(edit self, place: Position) {
+  anchor = @anchor else @caret
+  @move_to(place)
+  @anchor = if anchor == place { none } else { anchor }
+}
+
+// The caret goes to the span's end.
+pub fn Document.select(edit self, span: Span) {
+  @move_to(span.start)
+  @select_to(span.end)
+}
+
+pub fn Document.deselect(edit self) { @anchor = none }
+
+pub fn Document.selection(self) -> Span? {
+  anchor = try @anchor
+  if anchor < @caret { return Span { start: anchor, end: @caret } }
+  Span { start: @caret, end: anchor }
 }
 
 // Returns the place one character before the caret, or none at the start of the script.
@@ -219,6 +244,7 @@ fn Document.apply(edit self, splice: Splice) -> Splice {
   inverse = Splice { first: splice.first, end: @lines.size, lines: removed, caret: @caret }
   @lines.append(rest)
   @caret = splice.caret
+  @anchor = none
   @revision += 1
   @is_in_word = false
   inverse

@@ -1,15 +1,34 @@
 // What each key does.
 import extra/tui { Event, Key, Mods }
-import ./app { Command }
+import ./app { Command, Motion }
 
 // `screenful` is how many rows Page Up and Page Down move.
 pub fn command_for(event: Event, screenful: Size) -> Command? {
   match event {
     :key(:char(character), :plain) => :insert("{character}")
-    :key(:page_up, :plain) => :move(:rows(-screenful))
-    :key(:page_down, :plain) => :move(:rows(screenful))
-    :key(key, mods) => shortcut(key, mods)
+    :key(key, mods) => {
+      motion = motion_for(key, mods, screenful) else return shortcut(key, mods)
+      if mods.has_shift { :select(motion) } else { :move(motion) }
+    }
     :paste(text) => :insert(text)
+    else => none
+  }
+}
+
+fn motion_for(key: Key, mods: Mods, screenful: Size) -> Motion? {
+  match (key, mods) {
+    (:left, :plain | :shift) => :left
+    (:right, :plain | :shift) => :right
+    (:up, :plain | :shift) => :rows(-1)
+    (:down, :plain | :shift) => :rows(1)
+    (:page_up, :plain | :shift) => :rows(-screenful)
+    (:page_down, :plain | :shift) => :rows(screenful)
+    (:home, :plain | :shift) => :row_start
+    (:end, :plain | :shift) => :row_end
+    (:left, :ctrl | :ctrl_shift) => :word_left
+    (:right, :ctrl | :ctrl_shift) => :word_right
+    (:home, :ctrl | :ctrl_shift) => :script_start
+    (:end, :ctrl | :ctrl_shift) => :script_end
     else => none
   }
 }
@@ -20,16 +39,8 @@ table shortcut(key: Key, mods: Mods) -> Command? {
   :backspace | :plain => :delete_backward
   :char('h') | :ctrl  => :delete_backward  // Some terminals send this for Backspace.
   :delete    | :plain => :delete_forward
-  :left      | :plain => :move(:left)
-  :right     | :plain => :move(:right)
-  :left      | :ctrl  => :move(:word_left)
-  :right     | :ctrl  => :move(:word_right)
-  :up        | :plain => :move(:rows(-1))
-  :down      | :plain => :move(:rows(1))
-  :home      | :plain => :move(:row_start)
-  :end       | :plain => :move(:row_end)
-  :home      | :ctrl  => :move(:script_start)
-  :end       | :ctrl  => :move(:script_end)
+  :char('a') | :ctrl  => :select_all
+  :escape    | :plain => :deselect
   :tab       | :plain => :accept_suggestion
   :tab       | :shift => :next_suggestion
   :char('z') | :ctrl  => :undo

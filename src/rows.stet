@@ -1,7 +1,7 @@
 // Sets a script's lines in rows, within the margins of their types.
 import unicode
 import ./page_rules
-import ./script { Element, Kind, Position }
+import ./script { Element, Kind, Position, Span }
 import ./wrap
 
 pub type Content =
@@ -75,6 +75,19 @@ fn Row.text_before(self, elements: [Element], offset: Size) -> Text {
 // Returns the column of the page at which this offset of the row's line is drawn.
 pub fn Row.column_of(self, elements: [Element], offset: Size) -> Int {
   wrap.width(@text_before(elements, offset))
+}
+
+// Returns the column and text of the part of this row that's in the span, as it's drawn. A line's
+// end counts as a space, so that a blank line can be seen to be selected.
+pub fn Row.part_in(self, elements: [Element], span: Span) -> (Int, Text)? {
+  if @content is :gap or not (span.start.line <= @line <= span.end.line) { return none }
+  from = if span.start.line == @line { max(span.start.offset, @start) } else { @start }
+  to = if span.end.line == @line { min(span.end.offset, @end) } else { @end }
+  if from > to { return none }
+
+  words = @text_before(elements, to)[@text_before(elements, from).size..]
+  has_line_end = @line < span.end.line and @end == elements[@line].text.size
+  (@column_of(elements, from), words + if has_line_end { " " } else { "" })
 }
 
 // Returns the last place in this row that's at or before the column, or else the row's start.

@@ -42,7 +42,12 @@ pub fn is_blank(text: Str) -> Bool { unicode.trim(text).is_empty() }
 // A place in a script. `offset` counts bytes from the start of the line.
 pub data Position { line: Size, offset: Size }
 
+pub Position is Ordered
+
 pub const start = Position { line: 0, offset: 0 }
+
+// What lies between two places in a script.
+pub data Span { start: Position, end: Position }
 
 // Returns `from` if its line has text, or else the start of the next line that does. If there's
 // none, the result's line is `elements.size`.

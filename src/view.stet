@@ -100,6 +100,11 @@ fn draw_script(edit frame: Frame, app: App) {
     match shown {
       :script(row) => {
         frame.put(left, y, row.text(layout.elements), style_of(row.content))
+        if app.document.selection() is some(span)
+            and row.part_in(layout.elements, span) is some((column, text)) {
+          frame.put(left + column, y, text, Style { ..style_of(row.content), reverse: true })
+        }
+
         is_chosen = app.document.lines[row.line].chosen is not none and row.content is not :gap
         if is_chosen { frame.put(left - 2, y, "•", Style { color: :magenta }) }
       }

@@ -153,6 +153,11 @@ const all_keys: List<Text> = [
   end,
   page_up,
   "\x1b[6~",
+  ctrl_left,
+  ctrl_right,
+  "\x1b[1;2A",
+  "\x1b[1;2C",
+  "\x1b[1;6D",
   "\x7f",
   "\x1b[3~",
   "\x14",

@@ -1,0 +1,82 @@
+// An editor with no terminal, for tests that press keys and read back the screen and the file.
+import extra/term_ui as ui
+import extra/tui { Frame }
+import ./app { App }
+import ./script_file
+import ./view
+
+pub const up = "\x1b[A"
+pub const down = "\x1b[B"
+pub const right = "\x1b[C"
+pub const left = "\x1b[D"
+pub const home = "\x1b[H"
+pub const end = "\x1b[F"
+pub const page_up = "\x1b[5~"
+pub const page_down = "\x1b[6~"
+pub const escape = "\x1b"
+
+// A script is written as its file, with " / " between the lines.
+pub const bar = "INT. BAR - NIGHT / MARA / You are late. / [action] BANG / Glass falls. / "
+pub const script_a = "{bar} / EXT. PIER - DAWN / mara / Too late."
+
+// Page 1 ends after this speech's first sentence.
+pub fn split_speech() -> Text {
+  "Rain. / ".repeat(49)
+    + " / MARA / Go home now, all of you. Nobody is coming for us tonight, "
+    + "and nobody is coming for us tomorrow or the day after that."
+}
+
+pub fn shift(key: Str) -> Text { modified(key, 2) }
+
+pub fn ctrl_shift(key: Str) -> Text { modified(key, 6) }
+
+// The key is a letter or a motion key.
+pub fn ctrl(key: Str) -> Text {
+  if key.size == 1 { "{Char(key[0] & 0x1f)}" } else { modified(key, 5) }
+}
+
+fn modified(key: Str, code: Int) -> Text {
+  if key.strip_suffix("~") is some(stem) { return "{stem};{code}~" }
+  "\x1b[1;{code}{key.last_bytes(1)}"
+}
+
+pub data Editor { app: App, session: ui.Session, frame: Frame }
+
+pub fn Editor.new(script: Str) -> Editor {
+  var editor = Editor {
+    app: App(script_file.decode(script.replace(" / ", "\n") + "\n")),
+    session: ui.Session.new((80, 24)),
+    frame: Frame.new((80, 24)),
+  }
+
+  editor.press("")
+  editor
+}
+
+pub fn Editor.press(edit self, keys: Str) {
+  @session.send_keys(keys)
+  @frame = @session.render((edit provider) => with ui.View = edit provider {
+    view.show(edit @app, "play.txt", true)
+  })
+}
+
+pub fn after(script: Str, keys: Str) -> Editor {
+  var editor = Editor(script)
+  editor.press(keys)
+  editor
+}
+
+pub fn Editor.file(self) -> Text {
+  script_file.encode(@app.document.lines).trim_suffix("\n").replace("\n", " / ")
+}
+
+pub fn Editor.caret(self) -> (Int, Int) { (@app.document.caret.line, @app.document.caret.offset) }
+
+// Returns what's highlighted in each row that has any, apart from the status bar.
+pub fn Editor.highlighted(self) -> List<Text> {
+  @frame.runs()
+    .map(row => row.filter(run => run.style.reverse).map(run => copy run.text).join(""))
+    .filter(text => not text.is_empty() and not text.contains("play.txt"))
+}
+
+pub fn Editor.bottom_row(self) -> Text { @frame.text().lines()[@frame.rows - 1].trim() }
