@@ -1,6 +1,7 @@
 // The editor's state, and what the writer can do to it. There are no ports here.
 import ./document { Document }
 import ./layout { Layout }
+import ./passage
 import ./recognize
 import ./scenes { Scene }
 import ./script { Kind, Line, Position, Span }
@@ -87,15 +88,16 @@ pub fn App.run(edit self, command: Command) {
     @document.lines[at.line] == Line { text: was.text, chosen: kind }
   }
 
-  claim if command is :insert(_) and not script.is_blank(was.text[..at.offset]) {
+  spec is_at_caret = (old @document).selection() is none
+  claim if command is :insert(_) and is_at_caret and not script.is_blank(was.text[..at.offset]) {
     @document.lines[at.line].chosen == was.chosen
   }
 
-  claim if command is :insert(_) and not script.is_blank(was.text[at.offset..]) {
+  claim if command is :insert(_) and is_at_caret and not script.is_blank(was.text[at.offset..]) {
     @document.current_line().chosen == was.chosen
   }
 
-  claim if command is :delete_backward | :delete_forward {
+  claim if command is :delete_backward | :delete_forward and is_at_caret {
     document.keeps_current_choice(old @document, @document)
   }
 
@@ -131,8 +133,9 @@ fn App.select(edit self, span: Span) {
 
 fn App.go_on_typing(edit self, command: Command) {
   revision = @document.revision
-  apply(edit @document, command, @suggestions) catch document.ChoicesDiffer(_) {
+  apply(edit @document, command, @suggestions) catch passage.ChoicesDiffer(_) {
     @notice = "Not joined: you chose different types for these lines."
+    return
   }
 
   @document.deselect()
@@ -177,6 +180,8 @@ pub fn App.go_to_selected_scene(edit self) {
 fn apply(edit edited: Document, command: Command, suggestions: [Suggestion]) {
   match command {
     :insert(text) => edited.insert(text)
+    :delete_backward | :delete_forward if edited.selection() is not none =>
+      edited.remove_selection()
     :delete_backward => edited.delete_backward()
     :delete_forward => edited.delete_forward()
     :undo => edited.undo()

@@ -1,6 +1,7 @@
 // The script as it's being edited: its lines, the caret and selection, and every way to change
 // them.
 import unicode
+import ./passage
 import ./script { Kind, Line, Position, Span }
 
 // There's always at least one line, and the caret is in one.
@@ -29,9 +30,6 @@ data Splice { first: Size, end: Size, lines: List<Line>, caret: Position }
 spec fn is_replaced(before: [Line], first: Int, end: Int, lines: [Line], after: [Line]) -> Bool {
   0 <= first <= end <= before.size and after == before[..first] + lines + before[end..]
 }
-
-// Two lines can't be joined, because one would lose the type that was chosen for it.
-pub data ChoicesDiffer {}
 
 // The caret starts at the end, where the writing goes on.
 pub fn Document.new(take lines: List<Line>) -> Document {
@@ -99,38 +97,44 @@ pub fn Document.after_caret(self) -> Position? {
   if line + 1 < @lines.size { Position { line: line + 1, offset: 0 } } else { none }
 }
 
-// Types or pastes text at the caret. It may have line breaks.
+// Types or pastes text at the caret, or in place of the selection. It may have line breaks.
 pub fn Document.insert(edit self, text: Str) {
   spec at = old @caret
   spec was = (old @lines)[at.line]
-  claim if not script.is_blank(was.text[..at.offset]) { @lines[at.line].chosen == was.chosen }
-  claim if not script.is_blank(was.text[at.offset..]) { @lines[@caret.line].chosen == was.chosen }
-  claim if @caret.line == at.line { @lines[at.line].chosen == was.chosen }
-  claim is_replaced(old @lines, at.line, at.line + 1, @lines[at.line..@caret.line + 1], @lines)
-
-  Position { line, offset } = @caret
-  current = @current_line()
-  var lines = script.split_lines(text).map(piece => Line { text: piece })
-  last = lines.size - 1
-  lines[0].text.insert(0, current.text[..offset])
-  caret = Position { line: line + last, offset: lines[last].text.size }
-  lines[last].text.add(current.text[offset..])
-
-  // A chosen type stays with the words that it was chosen for, on both sides of a split.
-  has_words_after = not script.is_blank(current.text[offset..])
-  if has_words_after { lines[last].chosen = current.chosen }
-  if not has_words_after or not script.is_blank(current.text[..offset]) {
-    lines[0].chosen = current.chosen
+  claim if old @anchor is none {
+    succeeds
+      and (if not script.is_blank(was.text[..at.offset]) { @lines[at.line].chosen == was.chosen })
+      and (if not script.is_blank(was.text[at.offset..]) {
+        @lines[@caret.line].chosen == was.chosen
+      })
+      and (if @caret.line == at.line { @lines[at.line].chosen == was.chosen })
+      and is_replaced(old @lines, at.line, at.line + 1, @lines[at.line..@caret.line + 1], @lines)
   }
 
-  is_one_character = last == 0 and text.char_count() == 1
+  pieces = passage.plain(text)
+  is_one_character = pieces.size == 1 and text.char_count() == 1
   continues_word = is_one_character and @is_in_word
-  @replace_lines(line, line + 1, lines, caret)
+  @paste(pieces)
 
   // A word is undone whole, by the step that was stored for its first letter.
   if continues_word { _ = @undo_steps.pop() }
   @is_in_word = is_one_character and text != " "
 }
+
+// Puts a passage at the caret, or in place of the selection, and leaves the caret after it.
+fn Document.paste(edit self, pieces: [Line]) {
+  span = @target()
+  lines = passage.replacement(@lines, span, pieces)
+  last = pieces.size - 1
+  offset = pieces[last].text.size + if last == 0 { span.start.offset } else { 0 }
+  caret = Position { line: span.start.line + last, offset }
+  @replace_lines(span.start.line, span.end.line + 1, lines, caret)
+}
+
+// Returns what typing would replace, which is empty unless there's a selection.
+pub fn Document.target(self) -> Span { @selection() else Span { start: @caret, end: @caret } }
+
+pub fn Document.remove_selection(edit self) { @paste([Line { text: "" }]) }
 
 // If the caret's line had text of a chosen type, the line that it's in now has that type.
 pub spec fn keeps_current_choice(before: Document, after: Document) -> Bool {
@@ -173,26 +177,8 @@ fn Document.delete(edit self, start: Position, end: Position) {
 
   (first, last) = (@lines[start.line], @lines[end.line])
   text = first.text[..start.offset] + last.text[end.offset..]
-  line = Line { text, chosen: joined_choice(first, last) }
+  line = Line { text, chosen: passage.joined_choice(first, last) }
   @replace_lines(start.line, end.line + 1, [line], start)
-}
-
-// A blank line's choice goes when that line does.
-fn joined_choice(upper: Line, lower: Line) -> Kind? {
-  claim every line in [upper, lower] {
-    if succeeds and line.chosen is not none and not script.is_blank(line.text) {
-      result == line.chosen
-    }
-  }
-
-  claim if fails {
-    upper.chosen is some(one) and lower.chosen is some(other) and one != other
-  }
-
-  if script.is_blank(lower.text) { return upper.chosen }
-  if script.is_blank(upper.text) or upper.chosen is none { return lower.chosen }
-  if lower.chosen is not none and lower.chosen != upper.chosen { fail ChoicesDiffer {} }
-  upper.chosen
 }
 
 // Sets the type of the caret's line by hand. With none, it's recognized automatically again.

@@ -1,3 +1,5 @@
+import ./passage { ChoicesDiffer }
+
 // Returns a document whose caret is where the text has a |.
 fn document_at(marked: Str) -> Document {
   (before, after) = marked.cut('|')

@@ -13,11 +13,13 @@ pub const home = "\x1b[H"
 pub const end = "\x1b[F"
 pub const page_up = "\x1b[5~"
 pub const page_down = "\x1b[6~"
+pub const delete = "\x1b[3~"
 pub const escape = "\x1b"
 
 // A script is written as its file, with " / " between the lines.
 pub const bar = "INT. BAR - NIGHT / MARA / You are late. / [action] BANG / Glass falls. / "
 pub const script_a = "{bar} / EXT. PIER - DAWN / mara / Too late."
+pub const script_b = "[action] One two / [speech] three four"
 
 // Page 1 ends after this speech's first sentence.
 pub fn split_speech() -> Text {

@@ -1,6 +1,6 @@
 import ./editor {
-  after, ctrl, ctrl_shift, down, end, escape, home, left, page_down, page_up, right, script_a,
-  shift, split_speech, up,
+  after, ctrl, ctrl_shift, delete, down, end, escape, home, left, page_down, page_up, right,
+  script_a, script_b, shift, split_speech, up,
 }
 
 test "Shift with any motion key selects from where the caret was to where that key goes" {
@@ -72,4 +72,46 @@ test "nothing is suggested while there's a selection" {
   expect not editor.bottom_row().contains("Tab")
   editor.press("\t")
   expect editor.file() == "{script_a} /  / M"
+}
+
+test "a word that's typed over a selection is undone with it, in one step" {
+  var editor = after(script_a, ctrl_shift(left) + "soon.")
+  expect editor.file() == script_a.replace("Too late.", "Too soon.")
+  expect editor.highlighted().is_empty()
+  editor.press(ctrl("z"))
+  expect editor.file() == script_a
+  editor.press(ctrl("y"))
+  expect editor.file().ends_with("Too soon.")
+}
+
+test "Enter or a paste replaces the selection, and Backspace or Delete removes it" {
+  (key, rest) = each(("\r", " / "), ("\x1b[200~a\rb\x1b[201~", "a / b"), ("\x7f", ""), (delete, ""))
+  expect after("Too late.", ctrl_shift(left) + key).file() == "Too {rest}"
+}
+
+test "a removal within one line keeps its choice, even if no text is left" {
+  expect after(script_b, shift(home) + delete).file() == "[action] One two / [speech] "
+}
+
+test "across lines, a line with no text left loses its choice" {
+  expect after(script_b, ctrl(left) + ctrl_shift(home) + delete).file() == "[speech] four"
+  expect after(script_b, ctrl_shift(left).repeat(3) + delete).file() == "[action] One "
+  expect after(script_b, ctrl("a") + delete).file() == ""
+  expect after("[action]  One / Two", left + ctrl_shift(left).repeat(2) + delete).file() == " o"
+}
+
+test "a removal or replacement that would put two choices in one line changes nothing" {
+  var editor = after(script_b, ctrl(home) + ctrl(right) + ctrl_shift(right).repeat(2))
+  for key in [delete, "\x7f", "x", "\x1b[200~ab\x1b[201~"] {
+    editor.press(key)
+    expect editor.bottom_row().starts_with("Not joined")
+    expect editor.file() == script_b and editor.highlighted() == ["two ", "three "]
+  }
+}
+
+test "a replacement with a line break keeps the two sides apart, each with its own choice" {
+  tag = each("[speech] ", "")
+  editor =
+    after("[action] One two / {tag}three four", ctrl(left) + ctrl_shift(left).repeat(2) + "\r")
+  expect editor.file() == "[action] One  / {tag}four" and editor.caret() == (1, 0)
 }

@@ -1,0 +1,59 @@
+// A passage is a stretch of a script, with a piece for each line that it touches. These are the
+// rules for what happens to chosen types when one takes the place of another.
+import ./script { Kind, Line, Span }
+
+// Two lines can't be joined, because one would lose the type that was chosen for it.
+pub data ChoicesDiffer {}
+
+pub fn plain(text: Str) -> List<Line> {
+  script.split_lines(text).map(piece => Line { text: piece })
+}
+
+// Returns what the span's lines become once these pieces have taken its place.
+pub fn replacement(lines: [Line], span: Span, pieces: [Line]) -> List<Line> {
+  (head, tail) = remains(lines, span)
+  last = pieces.size - 1
+  if last == 0 { return [joined(head, pieces[0], tail)] }
+
+  nothing = Line { text: "" }
+  var replaced = copy pieces
+  replaced[0] = joined(head, pieces[0], nothing)
+  replaced[last] = joined(nothing, pieces[last], tail)
+  replaced
+}
+
+// Returns what's left of the span's first line before it, and of its last line after it. A chosen
+// type stays with the words that it was chosen for, and within one line it stays even without any.
+fn remains(lines: [Line], span: Span) -> (Line, Line) {
+  (first, last) = (lines[span.start.line], lines[span.end.line])
+  (head, tail) = (first.text[..span.start.offset], last.text[span.end.offset..])
+  tail_keeps_choice = not script.is_blank(tail)
+  head_keeps_choice =
+    not script.is_blank(head) or (span.start.line == span.end.line and not tail_keeps_choice)
+  (
+    Line { text: head, chosen: if head_keeps_choice { first.chosen } else { none } },
+    Line { text: tail, chosen: if tail_keeps_choice { last.chosen } else { none } },
+  )
+}
+
+fn joined(head: Line, piece: Line, tail: Line) -> Line {
+  Line { text: head.text + piece.text + tail.text, chosen: joined_choice(head, tail) }
+}
+
+// A blank line's choice goes when that line does.
+pub fn joined_choice(upper: Line, lower: Line) -> Kind? {
+  claim every line in [upper, lower] {
+    if succeeds and line.chosen is not none and not script.is_blank(line.text) {
+      result == line.chosen
+    }
+  }
+
+  claim if fails {
+    upper.chosen is some(one) and lower.chosen is some(other) and one != other
+  }
+
+  if script.is_blank(lower.text) { return upper.chosen }
+  if script.is_blank(upper.text) or upper.chosen is none { return lower.chosen }
+  if lower.chosen is not none and lower.chosen != upper.chosen { fail ChoicesDiffer {} }
+  upper.chosen
+}
