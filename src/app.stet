@@ -22,6 +22,10 @@ pub type Motion =
 
 pub type Command =
   | insert(Text)
+  | paste(List<Line>)
+  | paste_clipboard
+  | cut_selection
+  | copy_selection
   | delete_backward
   | delete_forward
   | move(Motion)
@@ -49,6 +53,8 @@ pub type App {
   pub scene_list: SceneList? = none,
   // A message for the writer, which is shown until their next command.
   pub notice: Text = "",
+  // The passage that was last cut or copied.
+  pub readonly clipboard: Frozen<List<Line>>,
   // The column that a run of Up and Down keeps to, across shorter rows.
   goal_column: Int? = none,
 }
@@ -68,7 +74,11 @@ pub fn App.new(take lines: List<Line>) -> App {
   claim not result.is_typing
 
   document = Document(lines)
-  App { layout: Frozen.of(Layout(document.lines, none)), document }
+  App {
+    layout: Frozen.of(Layout(document.lines, none)),
+    document,
+    clipboard: Frozen.of(passage.plain("")),
+  }
 }
 
 pub fn App.run(edit self, command: Command) {
@@ -102,7 +112,7 @@ pub fn App.run(edit self, command: Command) {
   }
 
   is_vertical = command is :move(:rows(_)) | :select(:rows(_))
-  if command is not :deselect {
+  if command is not :deselect | :copy_selection {
     @goal_column = if is_vertical { @column() } else { none }
   }
 
@@ -112,6 +122,10 @@ pub fn App.run(edit self, command: Command) {
     :select(motion) => @move(motion, selects: true)
     :select_all => @select(Span { start: script.start, end: @document.end() })
     :deselect => @document.deselect()
+    :cut_selection => @cut_selection()
+    :copy_selection => @copy_selection()
+    :paste_clipboard => @paste(copy @clipboard.value)
+    :paste(pieces) => @paste(pieces)
     :next_suggestion if not @suggestions.is_empty() => @suggestions.push(@suggestions.remove(0))
     else => @go_on_typing(command)
   }
@@ -129,6 +143,35 @@ fn App.move(edit self, motion: Motion, selects: Bool) {
 fn App.select(edit self, span: Span) {
   @stop_typing()
   @document.select(span)
+}
+
+fn App.copy_selection(edit self) {
+  span = @document.selection() else {
+    @notice = "Nothing to copy. Hold Shift and move to select."
+    return
+  }
+
+  @clipboard = Frozen.of(passage.copied(@document.lines, span))
+}
+
+fn App.cut_selection(edit self) {
+  span = @document.selection() else {
+    @notice = "Nothing to cut. Hold Shift and move to select."
+    return
+  }
+
+  pieces = passage.copied(@document.lines, span)
+  @go_on_typing(:delete_forward)
+  is_refused = @document.selection() is not none
+  if not is_refused { @clipboard = Frozen.of(pieces) }
+}
+
+fn App.paste(edit self, take pieces: List<Line>) {
+  if passage.is_empty(pieces) {
+    @notice = "Nothing to paste."
+  } else {
+    @go_on_typing(:paste(pieces))
+  }
 }
 
 fn App.go_on_typing(edit self, command: Command) {
@@ -180,6 +223,7 @@ pub fn App.go_to_selected_scene(edit self) {
 fn apply(edit edited: Document, command: Command, suggestions: [Suggestion]) {
   match command {
     :insert(text) => edited.insert(text)
+    :paste(pieces) => edited.paste(pieces)
     :delete_backward | :delete_forward if edited.selection() is not none =>
       edited.remove_selection()
     :delete_backward => edited.delete_backward()
@@ -192,6 +236,7 @@ fn apply(edit edited: Document, command: Command, suggestions: [Suggestion]) {
       edited.rewrite_line(first.applied_to(edited.current_line()))
     }
     :move(_) | :select(_) | :select_all | :deselect | :next_suggestion => {}
+    :cut_selection | :copy_selection | :paste_clipboard => {}
   }
 }
 

@@ -97,7 +97,7 @@ pub fn Document.after_caret(self) -> Position? {
   if line + 1 < @lines.size { Position { line: line + 1, offset: 0 } } else { none }
 }
 
-// Types or pastes text at the caret, or in place of the selection. It may have line breaks.
+// Types text at the caret, or in place of the selection. It may have line breaks.
 pub fn Document.insert(edit self, text: Str) {
   spec at = old @caret
   spec was = (old @lines)[at.line]
@@ -122,7 +122,7 @@ pub fn Document.insert(edit self, text: Str) {
 }
 
 // Puts a passage at the caret, or in place of the selection, and leaves the caret after it.
-fn Document.paste(edit self, pieces: [Line]) {
+pub fn Document.paste(edit self, pieces: [Line]) {
   span = @target()
   lines = passage.replacement(@lines, span, pieces)
   last = pieces.size - 1

@@ -37,6 +37,8 @@ pub fn ctrl(key: Str) -> Text {
   if key.size == 1 { "{Char(key[0] & 0x1f)}" } else { modified(key, 5) }
 }
 
+pub fn pasted(text: Str) -> Text { "\x1b[200~{text}\x1b[201~" }
+
 fn modified(key: Str, code: Int) -> Text {
   if key.strip_suffix("~") is some(stem) { return "{stem};{code}~" }
   "\x1b[1;{code}{key.last_bytes(1)}"

@@ -1,6 +1,7 @@
 // What each key does.
 import extra/tui { Event, Key, Mods }
 import ./app { Command, Motion }
+import ./passage
 
 // `screenful` is how many rows Page Up and Page Down move.
 pub fn command_for(event: Event, screenful: Size) -> Command? {
@@ -10,7 +11,7 @@ pub fn command_for(event: Event, screenful: Size) -> Command? {
       motion = motion_for(key, mods, screenful) else return shortcut(key, mods)
       if mods.has_shift { :select(motion) } else { :move(motion) }
     }
-    :paste(text) => :insert(text)
+    :paste(text) => :paste(passage.plain(text))
     else => none
   }
 }
@@ -40,6 +41,9 @@ table shortcut(key: Key, mods: Mods) -> Command? {
   :char('h') | :ctrl  => :delete_backward  // Some terminals send this for Backspace.
   :delete    | :plain => :delete_forward
   :char('a') | :ctrl  => :select_all
+  :char('x') | :ctrl  => :cut_selection
+  :char('c') | :ctrl  => :copy_selection
+  :char('v') | :ctrl  => :paste_clipboard
   :escape    | :plain => :deselect
   :tab       | :plain => :accept_suggestion
   :tab       | :shift => :next_suggestion

@@ -141,7 +141,7 @@ fn edit_script(path: Path) -> u8 {
   var state = State { app: App(lines), store }
   code: u8 = match run_on_screen(edit state) {
     :quit => 0
-    :interrupted => 130  // as a shell reports Ctrl-C
+    :interrupted => 130  // as a shell reports an interrupt
   } catch e {
     io.report(1, "screenplay: can't use the terminal: {e}")
   }

@@ -133,13 +133,22 @@ test "saving and exporting work whether or not the scene list is open" with scen
   })
 }
 
-test "Ctrl-C and signals save too" with scenarios {
+test "Ctrl-C doesn't quit, wherever it's pressed" with scenarios {
   scenarios.run(main, autostart: false, () => {
-    for signal in [none, some(unix.SignalKind.term), some(unix.SignalKind.hup)] {
+    editor = open_editor()
+    editor.type_text("INT. BAR{each("", ctrl_o)}{ctrl_c}")
+    expect editor.wait_for_exit(5s) is none
+    expect quit(editor) == 0 and read_file("play.txt") == "INT. BAR\n"
+  })
+}
+
+test "signals save too" with scenarios {
+  scenarios.run(main, autostart: false, () => {
+    for signal in [unix.SignalKind.int, unix.SignalKind.term, unix.SignalKind.hup] {
       editor = open_editor()
       press(editor, "x", "unsaved")
-      if signal is some(kind) { editor.signal(kind) } else { editor.type_text(ctrl_c) }
-      expect editor.wait_for_exit(10s) == if signal is some(kind) { kind.exit_code() } else { 130 }
+      editor.signal(signal)
+      expect editor.wait_for_exit(10s) == signal.exit_code()
     }
 
     expect read_file("play.txt") == "xxx\n"

@@ -9,6 +9,22 @@ pub fn plain(text: Str) -> List<Line> {
   script.split_lines(text).map(piece => Line { text: piece })
 }
 
+pub fn is_empty(pieces: [Line]) -> Bool { pieces is [only] and only.text.is_empty() }
+
+// Returns the passage in this span. A line brings its choice along if none of its text is left out.
+pub fn copied(lines: [Line], span: Span) -> List<Line> {
+  var pieces = List<Line>()
+  for index in span.start.line..span.end.line + 1 {
+    Line { text, chosen } = lines[index]
+    start = if index == span.start.line { span.start.offset } else { 0 }
+    end = if index == span.end.line { span.end.offset } else { text.size }
+    is_whole = script.is_blank(text[..start]) and script.is_blank(text[end..])
+    pieces.push(Line { text: text[start..end], chosen: if is_whole { chosen } else { none } })
+  }
+
+  pieces
+}
+
 // Returns what the span's lines become once these pieces have taken its place.
 pub fn replacement(lines: [Line], span: Span, pieces: [Line]) -> List<Line> {
   (head, tail) = remains(lines, span)
@@ -37,7 +53,21 @@ fn remains(lines: [Line], span: Span) -> (Line, Line) {
 }
 
 fn joined(head: Line, piece: Line, tail: Line) -> Line {
-  Line { text: head.text + piece.text + tail.text, chosen: joined_choice(head, tail) }
+  Line { text: head.text + piece.text + tail.text, chosen: landed_choice(head, piece, tail) }
+}
+
+// Returns the choice of the line in which a piece lands. As in any join, a choice that has text
+// outranks one that has none.
+fn landed_choice(head: Line, piece: Line, tail: Line) -> Kind? {
+  around = joined_choice(head, tail)
+  has_text_around = not script.is_blank(head.text) or not script.is_blank(tail.text)
+  if script.is_blank(piece.text) {
+    return if has_text_around { around } else { around else piece.chosen }
+  }
+
+  if piece.chosen is none { return around }
+  if has_text_around and around is not none and around != piece.chosen { fail ChoicesDiffer {} }
+  piece.chosen
 }
 
 // A blank line's choice goes when that line does.

@@ -74,8 +74,9 @@ fn scene_dialog(edit app: App) {
     if ui.is_pressed(:escape, help: "close") { app.scene_list = none }
     if ui.is_pressed(:char('q'), mods: :ctrl) { ui.quit() }
 
-    // Ctrl-Z would otherwise suspend the editor, and its saving with it.
+    // Ctrl-Z would otherwise suspend the editor, and its saving with it. Ctrl-C would quit.
     _ = ui.is_pressed(:char('z'), mods: :ctrl)
+    _ = ui.is_pressed(:char('c'), mods: :ctrl)
     ui.key_help()
   })
 }

@@ -158,6 +158,9 @@ const all_keys: List<Text> = [
   "\x1b[1;2A",
   "\x1b[1;2C",
   "\x1b[1;6D",
+  "\x18",
+  "\x03",
+  "\x16",
   "\x7f",
   "\x1b[3~",
   "\x14",
