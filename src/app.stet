@@ -1,4 +1,5 @@
 // The editor's state, and what the writer can do to it. There are no ports here.
+import unicode
 import ./document { Document }
 import ./layout { Layout }
 import ./passage
@@ -32,6 +33,8 @@ pub type Command =
   | select(Motion)
   | select_all
   | deselect
+  | find
+  | find_next
   | choose(Kind?)
   | choose_next
   | accept_suggestion
@@ -55,6 +58,9 @@ pub type App {
   pub notice: Text = "",
   // The passage that was last cut or copied.
   pub readonly clipboard: Frozen<List<Line>>,
+  // What's been typed at the prompt for a search. This is none unless the prompt is open.
+  pub readonly prompt: Text? = none,
+  last_search: Text? = none,
   // The column that a run of Up and Down keeps to, across shorter rows.
   goal_column: Int? = none,
 }
@@ -122,6 +128,8 @@ pub fn App.run(edit self, command: Command) {
     :select(motion) => @move(motion, selects: true)
     :select_all => @select(Span { start: script.start, end: @document.end() })
     :deselect => @document.deselect()
+    :find => @prompt = ""
+    :find_next => @find_next()
     :cut_selection => @cut_selection()
     :copy_selection => @copy_selection()
     :paste_clipboard => @paste(copy @clipboard.value)
@@ -172,6 +180,43 @@ fn App.paste(edit self, take pieces: List<Line>) {
   } else {
     @go_on_typing(:paste(pieces))
   }
+}
+
+fn App.find_next(edit self) {
+  wanted = @last_search else {
+    @prompt = ""
+    return
+  }
+
+  if search.next_match(@document.lines, @document.caret, wanted) is some(span) {
+    @select(span)
+  } else {
+    @notice = "Not found: {wanted}"
+  }
+}
+
+// While the prompt is open, commands come here in place of `run`.
+pub fn App.run_in_prompt(edit self, command: Command) {
+  claim @document.revision == old @document.revision
+
+  var text = @prompt.take() else return
+  @notice.clear()
+  match command {
+    :deselect => return
+    :insert("\n") => {
+      if text.is_empty() { return }
+      @last_search = text
+      return @find_next()
+    }
+    :insert(typed) => text.add(typed)
+    :paste(pieces) => text.add(passage.in_one_line(pieces))
+    :paste_clipboard => text.add(passage.in_one_line(@clipboard.value))
+    :delete_backward if not text.is_empty() =>
+      text.truncate(unicode.grapheme_start(text, text.size - 1))
+    else => {}
+  }
+
+  @prompt = text
 }
 
 fn App.go_on_typing(edit self, command: Command) {
@@ -236,7 +281,7 @@ fn apply(edit edited: Document, command: Command, suggestions: [Suggestion]) {
       edited.rewrite_line(first.applied_to(edited.current_line()))
     }
     :move(_) | :select(_) | :select_all | :deselect | :next_suggestion => {}
-    :cut_selection | :copy_selection | :paste_clipboard => {}
+    :cut_selection | :copy_selection | :paste_clipboard | :find | :find_next => {}
   }
 }
 

@@ -44,6 +44,8 @@ table shortcut(key: Key, mods: Mods) -> Command? {
   :char('x') | :ctrl  => :cut_selection
   :char('c') | :ctrl  => :copy_selection
   :char('v') | :ctrl  => :paste_clipboard
+  :char('f') | :ctrl  => :find
+  :char('g') | :ctrl  => :find_next
   :escape    | :plain => :deselect
   :tab       | :plain => :accept_suggestion
   :tab       | :shift => :next_suggestion

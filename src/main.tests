@@ -8,6 +8,7 @@ import server/scenarios {
 
 const ctrl_c = "\x03"
 const ctrl_e = "\x05"
+const ctrl_f = "\x06"
 const ctrl_o = "\x0f"
 const ctrl_q = "\x11"
 const ctrl_s = "\x13"
@@ -111,10 +112,11 @@ test "typing without a pause doesn't put off saving" with scenarios {
 
 const leave_screen = "\x1b[?1049l"
 
-test "Ctrl-Z in the scene list doesn't suspend the editor with my work unsaved" with scenarios {
+test "Ctrl-Z in the scene list or the prompt doesn't suspend with my work unsaved" with scenarios {
   scenarios.run(main, autostart: false, () => {
     editor = open_editor()
-    press(editor, "INT. BAR{ctrl_o}", "Who speaks")
+    (key, shown) = each((ctrl_o, "Who speaks"), (ctrl_f, "Find:"))
+    press(editor, "INT. BAR{key}", shown)
     editor.type_text(ctrl_z)
     scenarios.wait(2100ms)
     expect not editor.terminal_output().contains(leave_screen)
@@ -123,11 +125,12 @@ test "Ctrl-Z in the scene list doesn't suspend the editor with my work unsaved" 
   })
 }
 
-test "saving and exporting work whether or not the scene list is open" with scenarios {
+test "saving and exporting work whether or not the scene list or the prompt is open"
+    with scenarios {
   scenarios.run(main, autostart: false, () => {
     editor = open_editor()
     (key, name) = each((ctrl_s, "play.txt"), (ctrl_e, "play.scenes.txt"))
-    editor.type_text("INT. BAR{each("", ctrl_o)}{key}")
+    editor.type_text("INT. BAR{each("", ctrl_o, ctrl_f)}{key}")
     expect becomes_true(1s, () => (read_file(name) else "").contains("INT. BAR"))
     expect quit(editor) == 0
   })
@@ -136,7 +139,7 @@ test "saving and exporting work whether or not the scene list is open" with scen
 test "Ctrl-C doesn't quit, wherever it's pressed" with scenarios {
   scenarios.run(main, autostart: false, () => {
     editor = open_editor()
-    editor.type_text("INT. BAR{each("", ctrl_o)}{ctrl_c}")
+    editor.type_text("INT. BAR{each("", ctrl_o, ctrl_f)}{ctrl_c}")
     expect editor.wait_for_exit(5s) is none
     expect quit(editor) == 0 and read_file("play.txt") == "INT. BAR\n"
   })
@@ -195,6 +198,17 @@ test "a save that fails is shown, and tried again" with scenarios {
     set_disk_fault(:ok)
     expect becomes_true(5s, () => read_file("play.txt") == "Rain.\n")
     expect becomes_true(1s, () => not screen(editor).contains("Not saved")) and quit(editor) == 0
+  })
+}
+
+test "a save that fails is shown while the prompt is open too" with scenarios {
+  scenarios.run(main, autostart: false, () => {
+    editor = open_editor()
+    set_disk_fault(:full)
+    press(editor, "Rain.{ctrl_f}ra", "Not saved")
+    expect screen(editor).lines()[23] == " Find: ra"
+    set_disk_fault(:ok)
+    expect quit(editor) == 0 and read_file("play.txt") == "Rain.\n"
   })
 }
 

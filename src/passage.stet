@@ -11,6 +11,12 @@ pub fn plain(text: Str) -> List<Line> {
 
 pub fn is_empty(pieces: [Line]) -> Bool { pieces is [only] and only.text.is_empty() }
 
+// Line breaks become spaces, and any at the end are dropped.
+pub fn in_one_line(pieces: [Line]) -> Text {
+  last = pieces.find_last_where(piece => not piece.text.is_empty()) else return ""
+  pieces[..last + 1].map(piece => copy piece.text).join(" ")
+}
+
 // Returns the passage in this span. A line brings its choice along if none of its text is left out.
 pub fn copied(lines: [Line], span: Span) -> List<Line> {
   var pieces = List<Line>()

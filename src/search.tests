@@ -33,3 +33,44 @@ test "a very long word or run of spaces is crossed in one pass" {
   last = Position { line: 0, offset: 400_000 }
   expect word_after(lines, script.start) == last and word_before(lines, last) == script.start
 }
+
+// Searches from the | in the text, and returns the text with brackets round the match.
+fn found(marked: Str, wanted: Str) -> Text? {
+  before = script.split_lines(marked.cut('|').0)
+  from = Position { line: before.size - 1, offset: before[before.size - 1].size }
+  var lines = samples.lines(marked.replace("|", ""))
+  span = try next_match(lines, from, wanted)
+  lines[span.end.line].text.insert(span.end.offset, "]")
+  lines[span.start.line].text.insert(span.start.offset, "[")
+  lines.map(line => copy line.text).join("\n")
+}
+
+test "a match starts at or after the caret, or else the search goes round" {
+  expect found("go |go go", "go") == "go [go] go"
+  expect found("go g|o\ngo", "go") == "go go\n[go]"
+  expect found("x\ngo go|\nx", "go") == "x\n[go] go\nx"
+  expect found("g|o", "go") == "[go]"
+  expect found("a|aa", "aa") == "a[aa]"
+}
+
+test "matching ignores case, even where the two cases differ in size" {
+  expect found("|Él ΟΔΟΣ", "éL οδος") == "[Él ΟΔΟΣ]"
+  expect found("|\u{212a}ȺȺ STRAẞE!", "straße") == "\u{212a}ȺȺ [STRAẞE]!"
+}
+
+test "matching is otherwise exact, and stays within a line" {
+  expect found("|a  b a\tb a\nb", each("a b", "ab", "a\nb", "a.b")) is none
+  expect found("|Straße", "strasse") is none
+  expect found("|café cafe\u{301} cafe", "cafe") == "café cafe\u{301} [cafe]"
+  expect found("|e\u{301}", "\u{301}") is none
+}
+
+test "any character of a line is found where it is" (text: Text) {
+  lines = [Line { text }]
+  var start = script.start
+  for character in unicode.graphemes(text) {
+    end = Position { line: 0, offset: start.offset + character.size }
+    expect next_match(lines, start, character) == Span { start, end }
+    start = end
+  }
+}

@@ -7,6 +7,7 @@ import ./keys
 import ./printing
 import ./rows { Content }
 import ./script
+import ./wrap
 
 // This runs again after every key or timer, so it changes the state only inside a handler.
 pub fn show(edit app: App, file_name: Str, is_saved: Bool) {
@@ -14,7 +15,7 @@ pub fn show(edit app: App, file_name: Str, is_saved: Bool) {
     ui.canvas((edit frame) => draw_script(edit frame, app))
     ui.on_event(event => {
       command = keys.command_for(event, height) else return false
-      app.run(command)
+      if app.prompt is none { app.run(command) } else { app.run_in_prompt(command) }
       true
     })
   })
@@ -22,7 +23,8 @@ pub fn show(edit app: App, file_name: Str, is_saved: Bool) {
   status_bar(app, file_name, is_saved)
   if ui.is_pressed(:char('q'), mods: :ctrl) { ui.quit() }
   message_bar(app)
-  if ui.is_pressed(:char('o'), mods: :ctrl) { app.open_scene_list() }
+  if app.prompt is some(text) { prompt_bar(text) }
+  if app.prompt is none and ui.is_pressed(:char('o'), mods: :ctrl) { app.open_scene_list() }
   if app.scene_list is not none { scene_dialog(edit app) }
 }
 
@@ -50,14 +52,25 @@ fn status_bar(app: App, file_name: Str, is_saved: Bool) {
 
 fn message_bar(app: App) {
   if not app.notice.is_empty() { return ui.text(" {app.notice}", style: Style { bold: true }) }
+  if app.prompt is not none { return }
 
   help = match app.suggestions {
-    [] => "^T type  ^O scenes  ^Z undo  ^E export  ^S save  ^Q quit"
+    [] => "^X cut ^C copy ^V paste ^F find ^T type ^O scenes ^Z undo ^E export ^Q quit"
     [only] => "Tab: {only.line}"
     [first, second, ..] => "Tab: {first.line}   Shift-Tab: {second.line}"
   }
 
   ui.label(" {help}", style: muted)
+}
+
+// A long text scrolls, to keep its end in sight.
+fn prompt_bar(text: Str) {
+  ui.canvas(height: :fixed(1), (edit frame) => {
+    label = " Find: "
+    row = label + unicode.truncate_start(wrap.printable(text), frame.columns - label.size - 1)
+    frame.put(0, 0, row, Style {})
+    frame.cursor = (wrap.width(row), 0)
+  })
 }
 
 fn scene_dialog(edit app: App) {
@@ -114,6 +127,9 @@ fn draw_script(edit frame: Frame, app: App) {
       :page_break(number) => frame.put(left, y, page_rule(number), Style { color: :yellow })
     }
   }
+
+  // The prompt has the cursor while it's open.
+  if app.prompt is not none { return }
 
   if app.suggestions.first() is some(suggestion) {
     is_blank = layout.elements[app.document.caret.line].is_blank()

@@ -1,0 +1,80 @@
+import ./editor {
+  after, ctrl, ctrl_shift, delete, end, escape, left, pasted, script_a, shift, split_speech, up,
+}
+
+fn search(text: Str) -> Text { "{ctrl("f")}{text}\r" }
+
+test "Ctrl-F selects a match in any case, and Ctrl-G goes on round the script" {
+  var editor = after(script_a, search("LATE"))
+  for caret in [(2, 12), (8, 8), (2, 12)] {
+    expect editor.highlighted() == ["late"] and editor.caret() == caret
+    editor.press(ctrl("g"))
+  }
+
+  for keys in [search("action"), ctrl("g")] {
+    editor.press(keys)
+    expect editor.bottom_row() == "Not found: action"
+    expect editor.highlighted() == ["late"] and editor.caret() == (8, 8)
+  }
+
+  expect editor.file() == script_a and editor.app.document.revision == 0
+}
+
+test "a match goes across a page break, and leaves out its marks" {
+  mark = each("(MORE)", "(CONT'D)", "page 2")
+  var editor = after(split_speech(), search(mark))
+  expect editor.bottom_row() == "Not found: {mark}"
+  editor.press(search("you. nobody"))
+  expect editor.highlighted() == ["you. ", "Nobody"]
+  editor.press(ctrl("c") + ctrl(end) + "\r\r" + ctrl("v"))
+  expect editor.file() == "{split_speech()} /  / you. Nobody"
+}
+
+test "typing, pasting and Backspace edit only the prompt's text" {
+  var editor = after(script_a, ctrl_shift(left) + ctrl("c") + ctrl("f"))
+  editor.press("\x7f東e\u{301}\x7f" + ctrl("v") + pasted("a\rb\r"))
+  expect editor.bottom_row() == "Find: 東late.a b" and editor.frame.cursor == (17, 23)
+  expect editor.file() == script_a and editor.highlighted() == ["late."]
+}
+
+test "other keys do nothing at the prompt" {
+  var editor = after(script_a, "\r\rM{ctrl("f")}go")
+  before = editor.frame.runs()
+  editor.press(
+    each(left, shift(up), delete, "\t", "\x1b2", ctrl(each("a", "f", "g", "o", "t", "x", "z")))
+  )
+  expect editor.frame.runs() == before and editor.file() == "{script_a} /  / M"
+}
+
+test "Esc, or Enter with no text, cancels and keeps the last search" {
+  var editor = after(script_a, search("late") + ctrl("f") + each("\r", "mara{escape}"))
+  expect editor.bottom_row().ends_with("quit")
+  expect editor.highlighted() == ["late"] and editor.caret() == (2, 12)
+  editor.press(ctrl("g"))
+  expect editor.caret() == (8, 8)
+}
+
+test "Ctrl-G asks if there was no search" {
+  expect after(script_a, ctrl("g")).bottom_row() == "Find:"
+}
+
+test "a long text scrolls in the prompt, and the keys still work when it isn't found" {
+  var editor = after(script_a, ctrl("f") + pasted("word ".repeat(1000) + "end"))
+  expect editor.bottom_row().ends_with("word end") and editor.frame.cursor == (79, 23)
+  editor.press("\r")
+  expect editor.frame.text().contains("Not found: word")
+  editor.press(escape)
+  expect editor.frame.text() == after(script_a, "").frame.text()
+}
+
+test "a match ends the suggestions, and typing replaces it" {
+  var editor = after(script_a, "\r\rM" + search("glass"))
+  expect editor.app.suggestions.is_empty()
+  editor.press("Rain")
+  expect editor.file().contains("/ Rain falls. /")
+}
+
+test "the help row has the main keys, within 80 columns" {
+  expect after("", "").bottom_row()
+    == "^X cut ^C copy ^V paste ^F find ^T type ^O scenes ^Z undo ^E export ^Q quit"
+}
