@@ -23,6 +23,27 @@ pub fn elements(lines: [Line], typing: Size? = none) -> List<Element> {
   decided
 }
 
+// Makes each line of text have the type that's given for it. Working from the top, one that would
+// be recognized differently gets that type as its choice.
+pub fn keep_kinds(edit lines: List<Line>, kinds: [Kind]) {
+  var above: Kind? = none, cast = Set<Text>()
+  for index, kind in kinds {
+    has_text = not script.is_blank(lines[index].text)
+    if has_text and lines[index].chosen is none and guess(lines, index, above, cast, none) != kind {
+      lines[index].chosen = kind
+    }
+
+    if kind is :speaker { cast.add(wording.speaker_name(lines[index].text)) }
+    above = if has_text { kind } else { none }
+  }
+
+  // A guess also looks at the choice below it, which is made later. No such choice should change
+  // one.
+  for index, element in elements(lines) {
+    if not element.is_blank() and element.kind != kinds[index] { panic("a line changed its type") }
+  }
+}
+
 // `above` is the type of the line directly above, unless that's blank. `cast` has the names that
 // have spoken so far.
 fn guess(lines: [Line], index: Size, above: Kind?, cast: Set<Text>, typing: Size?) -> Kind {
