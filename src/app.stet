@@ -4,6 +4,7 @@ import ./document { Document }
 import ./layout { Layout }
 import ./passage
 import ./recognize
+import ./reorder { Direction }
 import ./scenes { Scene }
 import ./script { Kind, Line, Position, Span }
 import ./search
@@ -228,6 +229,14 @@ fn App.go_on_typing(edit self, command: Command) {
 
   @document.deselect()
   if not @is_typing and @document.revision == revision { return }
+
+  // Undoing a move isn't typing, so it doesn't make a speaker of a name that the caret lands on.
+  if @document.was_reordered {
+    (@is_typing, @suggestions) = (false, [])
+    @layout = Frozen.of(Layout(@document.lines, none))
+    return
+  }
+
   @is_typing = true
   @layout = Frozen.of(Layout(@document.lines, @document.caret.line))
   @suggestions = suggest.at(@layout.elements, @document.current_line(), @document.caret)
@@ -263,6 +272,22 @@ pub fn App.open_scene_list(edit self) {
 pub fn App.go_to_selected_scene(edit self) {
   list = @scene_list.take() else return
   @run(:move(:line(list.scenes[list.selected].line)))
+}
+
+// Swaps the list's selected scene with its neighbor, if it has one.
+pub fn App.move_scene(edit self, direction: Direction) {
+  list = @scene_list else return
+  selected = list.selected + direction.step
+  swap = reorder.swap_with_next(list.scenes, min(list.selected, selected), @document.lines.size)
+    else return
+
+  @stop_typing()
+  heading = Position { line: swap.destination(direction), offset: 0 }
+  @document.reorder(reorder.swap_scenes(@document.lines, swap), heading)
+  @layout = Frozen.of(Layout(@document.lines, none))
+  @scene_list = SceneList { scenes: scenes.list(@layout.elements), selected }
+  @goal_column = none
+  @notice.clear()
 }
 
 fn apply(edit edited: Document, command: Command, suggestions: [Suggestion]) {

@@ -1,4 +1,3 @@
-import ./scenes
 import ./script_file
 
 // Lines whose types depend on their neighbors, or on who has spoken.

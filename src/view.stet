@@ -84,6 +84,8 @@ fn scene_dialog(edit app: App) {
     }
 
     if ui.is_pressed(:enter, help: "go there") { app.go_to_selected_scene() }
+    if ui.is_pressed(:up, mods: :shift, help: "move up") { app.move_scene(:up) }
+    if ui.is_pressed(:down, mods: :shift, help: "move down") { app.move_scene(:down) }
     if ui.is_pressed(:escape, help: "close") { app.scene_list = none }
     if ui.is_pressed(:char('q'), mods: :ctrl) { ui.quit() }
 
