@@ -97,6 +97,22 @@ test "every kind of change is saved by itself, even just after a save" with scen
   })
 }
 
+test "a move, a cut and a paste are each saved by themselves" with scenarios {
+  scenarios.run(main, autostart: false, () => {
+    write_file("play.txt", "INT. BAR\nMARA\nGo.\n\nEXT. PIER\nmara\nNo.\n")
+    editor = open_editor()
+    moved = "EXT. PIER\n[speaker] mara\nNo.\nINT. BAR\nMARA\nGo.\n\n"
+    (move_up, cut_all, paste) = ("\x0f\x1b[1;2A", "\r\x01\x18", "\x16")
+    for (keys, saved) in [(move_up, moved), (cut_all, "\n"), (paste, moved)] {
+      editor.type_text(keys)
+      scenarios.wait(2100ms)
+      expect read_file("play.txt") == saved
+    }
+
+    expect quit(editor) == 0
+  })
+}
+
 test "typing without a pause doesn't put off saving" with scenarios {
   scenarios.run(main, autostart: false, () => {
     editor = open_editor()

@@ -1,4 +1,6 @@
-import ./editor { Editor, after, bar, ctrl, down, escape, script_a, shift, up }
+import ./editor {
+  Editor, after, bar, ctrl, ctrl_shift, delete, down, escape, left, pasted, script_a, shift, up,
+}
 
 fn Editor.selected_scene(self) -> List<Text> { @highlighted().map(row => copy row.trim()) }
 
@@ -53,4 +55,45 @@ test "the scene list shows its keys" {
   expect after(script_a, ctrl("o")).frame
     .text()
     .contains("enter go there  shift+up move up  shift+down move down  escape close")
+}
+
+fn rewriting_keys() -> List<Text> {
+  [
+    up,
+    ctrl(left),
+    shift(up),
+    shift(down),
+    shift(left),
+    ctrl_shift(left),
+    ctrl("a"),
+    ctrl("x"),
+    ctrl("c"),
+    ctrl("v"),
+    delete,
+    "\r",
+    " ",
+    pasted("ext. road\rJON"),
+    ctrl("t"),
+    ctrl("f") + "a\r",
+    ctrl("o") + shift(up) + escape,
+    ctrl("o") + shift(down) + escape,
+  ]
+}
+
+test "in any mix of moves, cuts and pastes, each is one step for undo and redo" (
+  choices: List<u8>,
+) {
+  keys = rewriting_keys()
+  var editor = Editor(script_a.replace("Glass", "[speech] Glass"))
+  for choice in choices {
+    before = copy editor.app.document
+    editor.press(keys[choice % keys.size])
+    if editor.app.document.revision == before.revision { continue }
+
+    changed = copy editor.app.document
+    editor.press(ctrl("z"))
+    expect editor.app.document.lines == before.lines and editor.app.document.caret == before.caret
+    editor.press(ctrl("y"))
+    expect editor.app.document.lines == changed.lines and editor.app.document.caret == changed.caret
+  }
 }
