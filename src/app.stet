@@ -68,6 +68,8 @@ pub type App {
   // The layout is never out of date.
   claim @layout.value == Layout(@document.lines, typed_line(@document, @is_typing))
   claim @layout.elements == recognize.elements(@document.lines, typed_line(@document, @is_typing))
+  // Nothing is suggested while there's a selection.
+  claim if @is_typing { @document.selection() is none } else { @suggestions.is_empty() }
   claim every method {
     @document.revision > old @document.revision
       or (@document.revision == old @document.revision and @document.lines == old @document.lines)
@@ -75,6 +77,10 @@ pub type App {
 
 spec fn typed_line(edited: Document, is_typing: Bool) -> Size? {
   if is_typing { edited.caret.line } else { none }
+}
+
+spec fn is_unchanged(before: App, after: App) -> Bool {
+  identical(after.document, before.document) and after.clipboard.value == before.clipboard.value
 }
 
 pub fn App.new(take lines: List<Line>) -> App {
@@ -116,6 +122,27 @@ pub fn App.run(edit self, command: Command) {
 
   claim if command is :delete_backward | :delete_forward and is_at_caret {
     document.keeps_current_choice(old @document, @document)
+  }
+
+  // A cut, paste, removal or replacement either changes nothing, or only what was selected.
+  spec is_removal = command is :delete_backward | :delete_forward and not is_at_caret
+  spec is_one_step = command is :cut_selection | :paste_clipboard | :paste(_) or is_removal
+  claim if is_one_step or command is :insert(_) {
+    is_unchanged(old self, self)
+      or passage.keeps_outside(
+        old @document.lines,
+        (old @document).target(),
+        @document.lines,
+        @document.caret,
+      )
+  }
+
+  claim if is_one_step {
+    is_unchanged(old self, self) or @document.undoes_to(old @document)
+  }
+
+  claim if command is :select(_) | :select_all | :deselect | :copy_selection | :find | :find_next {
+    @document.revision == old @document.revision
   }
 
   is_vertical = command is :move(:rows(_)) | :select(:rows(_))

@@ -125,6 +125,16 @@ pub fn Document.insert(edit self, text: Str) {
 
 // Puts a passage at the caret, or in place of the selection, and leaves the caret after it.
 pub fn Document.paste(edit self, pieces: [Line]) {
+  spec target = (old self).target()
+  claim fails == passage.would_clash(old @lines, target, pieces)
+  claim if fails { identical(self, old self) }
+  claim if succeeds { passage.keeps_outside(old @lines, target, @lines, @caret) }
+  claim if succeeds {
+    passage.is_at(@lines, Span { start: target.start, end: @caret }, pieces)
+  }
+
+  claim if succeeds { @undoes_to(old self) }
+
   span = @target()
   lines = passage.replacement(@lines, span, pieces)
   last = pieces.size - 1
@@ -221,7 +231,18 @@ fn Document.replace_lines(
   @redo_steps.clear()
 }
 
+// One undo would put back the lines and the caret of this earlier version.
+pub spec fn Document.undoes_to(self, earlier: Document) -> Bool {
+  @undo_steps.last() is some(step)
+    and is_replaced(@lines, step.first, step.end, step.lines, earlier.lines)
+    and step.caret == earlier.caret
+}
+
 pub fn Document.undo(edit self) {
+  claim every earlier: Document {
+    if (old self).undoes_to(earlier) { @lines == earlier.lines and @caret == earlier.caret }
+  }
+
   step = @undo_steps.pop() else return
   @redo_steps.push(Frozen.of(@apply(step.value)))
 }

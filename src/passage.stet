@@ -1,9 +1,52 @@
 // A passage is a stretch of a script, with a piece for each line that it touches. These are the
 // rules for what happens to chosen types when one takes the place of another.
-import ./script { Kind, Line, Span }
+import ./script { Kind, Line, Position, Span }
 
 // Two lines can't be joined, because one would lose the type that was chosen for it.
 pub data ChoicesDiffer {}
+
+// If this part of a line is text of a chosen type, the line that it's in now has that type.
+spec fn keeps_choice(part: Str, chosen: Kind?, now: Line) -> Bool {
+  if chosen is not none and not script.is_blank(part) { now.chosen == chosen }
+}
+
+// All that came before the span is still there, and all that came after it now follows `end`.
+pub spec fn keeps_outside(before: [Line], span: Span, after: [Line], end: Position) -> Bool {
+  (first, last) = (before[span.start.line], before[span.end.line])
+  (head, tail) = (first.text[..span.start.offset], last.text[span.end.offset..])
+  span.start <= end
+    and after[..span.start.line] == before[..span.start.line]
+    and after[span.start.line].text.bytes[..span.start.offset] == head.bytes
+    and keeps_choice(head, first.chosen, after[span.start.line])
+    and keeps_choice(tail, last.chosen, after[end.line])
+    and after[end.line].text.bytes[end.offset..] == tail.bytes
+    and after[end.line + 1..] == before[span.end.line + 1..]
+}
+
+// The span has just these pieces, with their choices.
+pub spec fn is_at(lines: [Line], span: Span, pieces: [Line]) -> Bool {
+  span.start.line + pieces.size == span.end.line + 1 and every index, piece in pieces {
+    line = lines[span.start.line + index]
+    start = if index == 0 { span.start.offset } else { 0 }
+    end = if index == pieces.size - 1 { span.end.offset } else { line.text.size }
+    line.text.bytes[start..end] == piece.text.bytes and keeps_choice(piece.text, piece.chosen, line)
+  }
+}
+
+// With these pieces in place of the span, one line would have text with two different choices.
+pub spec fn would_clash(lines: [Line], span: Span, pieces: [Line]) -> Bool {
+  (first, last) = (lines[span.start.line], lines[span.end.line])
+  head = Line { ..first, text: first.text[..span.start.offset] }
+  tail = Line { ..last, text: last.text[span.end.offset..] }
+  clash(head, pieces[0])
+    or clash(pieces[pieces.size - 1], tail)
+    or (pieces.size == 1 and clash(head, tail))
+}
+
+spec fn clash(one: Line, other: Line) -> Bool {
+  one.chosen != other.chosen
+    and every line in [one, other] { line.chosen is not none and not script.is_blank(line.text) }
+}
 
 pub fn plain(text: Str) -> List<Line> {
   script.split_lines(text).map(piece => Line { text: piece })
@@ -19,6 +62,8 @@ pub fn in_one_line(pieces: [Line]) -> Text {
 
 // Returns the passage in this span. A line brings its choice along if none of its text is left out.
 pub fn copied(lines: [Line], span: Span) -> List<Line> {
+  claim if span.start <= span.end { is_at(lines, span, result) }
+
   var pieces = List<Line>()
   for index in span.start.line..span.end.line + 1 {
     Line { text, chosen } = lines[index]
