@@ -141,6 +141,11 @@ pub fn App.run(edit self, command: Command) {
     is_unchanged(old self, self) or @document.undoes_to(old @document)
   }
 
+  claim if command is :cut_selection | :copy_selection {
+    is_unchanged(old self, self)
+      or passage.is_at(old @document.lines, (old @document).target(), @clipboard.value)
+  }
+
   claim if command is :select(_) | :select_all | :deselect | :copy_selection | :find | :find_next {
     @document.revision == old @document.revision
   }
@@ -303,6 +308,11 @@ pub fn App.go_to_selected_scene(edit self) {
 
 // Swaps the list's selected scene with its neighbor, if it has one.
 pub fn App.move_scene(edit self, direction: Direction) {
+  claim identical(self, old self) or @document.undoes_to(old @document)
+  claim identical(self, old self) or any swap: reorder.Swap {
+    reorder.changes_only_order(old @document.lines, swap, @document.lines)
+  }
+
   list = @scene_list else return
   selected = list.selected + direction.step
   swap = reorder.swap_with_next(list.scenes, min(list.selected, selected), @document.lines.size)

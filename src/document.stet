@@ -208,6 +208,7 @@ pub fn Document.rewrite_line(edit self, take line: Line) {
 // Takes the script's lines in a new order. Only the stretch that differs is kept for undo.
 pub fn Document.reorder(edit self, lines: [Line], caret: Position) {
   require lines.size == @lines.size
+  claim @lines == lines and @undoes_to(old self)
 
   var first = 0, end = lines.size
   while first < end and lines[first] == @lines[first] { first += 1 }

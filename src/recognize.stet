@@ -26,6 +26,16 @@ pub fn elements(lines: [Line], typing: Size? = none) -> List<Element> {
 // Makes each line of text have the type that's given for it. Working from the top, one that would
 // be recognized differently gets that type as its choice.
 pub fn keep_kinds(edit lines: List<Line>, kinds: [Kind]) {
+  claim lines.size == old lines.size
+  claim every index, was in old lines {
+    lines[index].text == was.text
+      and if was.chosen is not none or script.is_blank(was.text) { lines[index] == was }
+  }
+
+  claim every index, element in elements(lines) {
+    if not element.is_blank() { element.kind == kinds[index] }
+  }
+
   var above: Kind? = none, cast = Set<Text>()
   for index, kind in kinds {
     has_text = not script.is_blank(lines[index].text)

@@ -26,7 +26,27 @@ pub fn Swap.destination(self, direction: Direction) -> Size {
   }
 }
 
+// Returns where a swap takes this line.
+spec fn new_place(swap: Swap, line: Int) -> Int {
+  if line < swap.upper or line >= swap.end { return line }
+  if line < swap.lower { line + (swap.end - swap.lower) } else { line - (swap.lower - swap.upper) }
+}
+
+// Each line is in its new place, with its words, any choice, and its type unless it's blank.
+pub spec fn changes_only_order(before: [Line], swap: Swap, after: [Line]) -> Bool {
+  swap.end <= before.size and after.size == before.size and every index, line in before {
+    place = new_place(swap, index)
+    after[place].text == line.text
+      and (if line.chosen is not none or script.is_blank(line.text) { after[place] == line })
+      and if not script.is_blank(line.text) {
+        recognize.elements(after)[place].kind == recognize.elements(before)[index].kind
+      }
+  }
+}
+
 pub fn swap_scenes(lines: [Line], swap: Swap) -> List<Line> {
+  claim changes_only_order(lines, swap, result)
+
   kinds = swapped(recognize.elements(lines).map(element => element.kind), swap)
   var moved = swapped(lines, swap)
   recognize.keep_kinds(edit moved, kinds)
