@@ -112,11 +112,15 @@ pub fn App.run(edit self, command: Command) {
   }
 
   spec is_at_caret = (old @document).selection() is none
-  claim if command is :insert(_) and is_at_caret and not script.is_blank(was.text[..at.offset]) {
+  spec is_plain_text = command is :insert(_)
+    or (command is :paste(pasted)
+      and not passage.is_empty(pasted)
+      and pasted.all(piece => piece.chosen is none))
+  claim if is_plain_text and is_at_caret and not script.is_blank(was.text[..at.offset]) {
     @document.lines[at.line].chosen == was.chosen
   }
 
-  claim if command is :insert(_) and is_at_caret and not script.is_blank(was.text[at.offset..]) {
+  claim if is_plain_text and is_at_caret and not script.is_blank(was.text[at.offset..]) {
     @document.current_line().chosen == was.chosen
   }
 
@@ -139,11 +143,6 @@ pub fn App.run(edit self, command: Command) {
 
   claim if is_one_step {
     is_unchanged(old self, self) or @document.undoes_to(old @document)
-  }
-
-  claim if command is :cut_selection | :copy_selection {
-    is_unchanged(old self, self)
-      or passage.is_at(old @document.lines, (old @document).target(), @clipboard.value)
   }
 
   claim if command is :select(_) | :select_all | :deselect | :copy_selection | :find | :find_next {
@@ -186,7 +185,13 @@ fn App.select(edit self, span: Span) {
   @document.select(span)
 }
 
+spec fn has_copied(source: Document, after: App) -> Bool {
+  passage.is_at(source.lines, source.target(), after.clipboard.value)
+}
+
 fn App.copy_selection(edit self) {
+  claim is_unchanged(old self, self) or has_copied(old @document, self)
+
   span = @document.selection() else {
     @notice = "Nothing to copy. Hold Shift and move to select."
     return
@@ -196,6 +201,8 @@ fn App.copy_selection(edit self) {
 }
 
 fn App.cut_selection(edit self) {
+  claim is_unchanged(old self, self) or has_copied(old @document, self)
+
   span = @document.selection() else {
     @notice = "Nothing to cut. Hold Shift and move to select."
     return

@@ -135,6 +135,11 @@ pub fn Document.paste(edit self, pieces: [Line]) {
 
   claim if succeeds { @undoes_to(old self) }
 
+  // Plain text within one line keeps its choice, even if the line has no other text.
+  claim if target.start.line == target.end.line and pieces is [only] and only.chosen is none {
+    @lines[target.start.line].chosen == (old @lines)[target.start.line].chosen
+  }
+
   span = @target()
   lines = passage.replacement(@lines, span, pieces)
   last = pieces.size - 1
