@@ -26,12 +26,24 @@ Try typing this. A blank line ends a speech.
 | Ctrl-T | Choose the line's type by hand. Press it again for the next type, and in the end for automatic |
 | Alt-1 to Alt-5, Alt-0 | Choose heading, action, speaker, direction or speech at once, or automatic |
 | Ctrl-O | List who speaks in each scene, and jump to one |
+| Shift-Up, Shift-Down, in that list | Swap the highlighted scene with its neighbor |
 | Ctrl-E | Write `play.pages.txt` and `play.scenes.txt` in the working folder, replacing any files of those names without asking |
 | Ctrl-Z, Ctrl-Y | Undo, redo |
 | Ctrl-S, Ctrl-Q | Save now, save and quit |
 | Arrows, Home, End, Page Up, Page Down, Ctrl-Home, Ctrl-End | Move |
+| Ctrl-Left, Ctrl-Right | Move to the previous or next start of a word |
+| Shift with any key that moves | Select |
+| Ctrl-A, Esc | Select everything, drop the selection |
+| Ctrl-X, Ctrl-C, Ctrl-V | Cut, copy, paste. Ctrl-C doesn't quit |
+| Ctrl-F | Find text, in any case. Enter selects the next match, and Esc cancels |
+| Ctrl-G | Find it again |
 
 The script's file is plain text, as you typed it. A line whose type you chose begins with a tag such as `[speech] `, and has a dot beside it on the screen. NOTES.md has the finer rules.
+
+## Rewriting
+Typing, Enter or a paste replaces the selection, and Backspace or Delete removes it. The clipboard is the editor's own, and lasts until you quit. A line whose text was all selected brings its chosen type along, while part of a line is plain text. An edit that would leave text with two different choices in one line is refused.
+
+When you move a scene, a line that would be recognized differently in the new order gets its old type as a choice. Each cut, paste, removal, replacement or move is one step for undo.
 
 ## Where the guesses stop
 Names, headings and the ends of sentences are guessed from wording. If a line gets the wrong type, choose it by hand.
@@ -57,13 +69,23 @@ These stop at a list of pages and their rows. Where a row wraps, which lines get
 **Chosen types**
 - Choosing a type sets it on the caret's line, and keeps that line's text.
 - Recognition never overrules a type that you chose, and nor does accepting a suggestion.
-- Typing or pasting in a line keeps its choice. If that splits the line, each side that has any of its text keeps it. Other lines are left as they were.
-- Deleting keeps the choice of each line that had text, or a join is refused and changes nothing. It's refused only if the two lines have different choices.
+- With nothing selected, typing or pasting plain text in a line keeps its choice. If that splits the line, each side that has any of its text keeps it. Other lines are left as they were.
+- With nothing selected, deleting keeps the choice of each line that had text, or a join is refused and changes nothing. It's refused only if the two lines have different choices.
 - A line reads back from its tagged form with the same text and choice.
 
-For the caret's line, keeping its choice is proved from the editor's command down. For the other lines, it's proved of `Document.insert` and `Document.delete`, and that a command does no more is only tested.
+For the caret's line, keeping its choice is proved from the editor's command down. For the other lines, it's proved of `Document.insert`, `Document.paste` and `Document.delete`, and that a command does no more is only tested.
 
-Reading back a whole file is only tested. So are undo and redo, apart from the step that each change works out, which would restore the lines exactly.
+Reading back a whole file is only tested. So are redo, a run of undos and undoing a typed word, apart from the step that each change works out, which would restore the lines exactly.
+
+**Rewriting**
+- A cut, paste, removal or replacement leaves all the text outside the selection as it was, with any type that was chosen for it. Text with no choice can gain one, when it's joined to text that has one.
+- It's refused exactly when one line would have text with two different choices, and then the script and the selection stay as they were. Otherwise what was pasted is there, with its text's choices, and the caret is after it.
+- What a cut or a copy puts on the clipboard is the selected text.
+- Swapping two scenes puts every line in its new place, with its words and any choice that it had, and adds none. That each line of text keeps its type is checked on every move, which would be dropped otherwise.
+- One undo straight after a cut, paste, removal or move puts back the lines, their choices and the caret.
+- Selecting, copying and finding never change the script, and nothing is suggested while there's a selection.
+
+The second is proved of `Document.paste`, and the rest of `App`. These are only tested: which copied lines bring their choices, where a moved scene begins and ends, that it keeps its speakers, that no line gets a needless choice, what a search finds, and what's highlighted.
 
 **The screen** (`App`)
 - The layout is always that of the script as it is now. After you open the script, move the caret, open the scene list or export, it has no allowance for a name that's being typed, until your next edit.
@@ -87,7 +109,7 @@ What a save puts in the file, noticing somebody else's change, saving within two
 ## What else is only tested
 Guessing a line's type, suggestions, what each key does, and keeping text within the margins.
 
-Each key lays out the whole script again, which takes about 5 ms for 135 pages, and ten times that for ten times the pages.
+Each key lays out the whole script again, which takes about 5 ms for 135 pages, and ten times that for ten times the pages. On 180 pages, a search, a scene's move or a paste of the whole script takes about 15 ms or less.
 
 ## The code
 | In src/ | What it has |
@@ -95,6 +117,7 @@ Each key lays out the whole script again, which takes about 5 ms for 135 pages, 
 | script, wording, recognize | Lines, and how their types are decided |
 | wrap, rows, sentences, breaks, pages | Rows and pages. page_rules has the terms of their proofs |
 | printing, scenes | The two outputs |
+| passage, search, reorder | Cutting and pasting, finding, and moving scenes |
 | document, suggest, layout, app | The editor's state |
 | keys, view, main | The terminal |
 | script_file, storage | The file |
