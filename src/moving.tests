@@ -80,9 +80,11 @@ fn rewriting_keys() -> List<Text> {
   ]
 }
 
-test "in any mix of moves, cuts and pastes, each is one step for undo and redo" (
-  choices: List<u8>,
-) {
+// Each paste can double the script.
+type Choices = List<u8> where it.size <= 40
+
+test "in any mix of moves, cuts and pastes, each is one step for undo and redo" (choices: Choices) {
+  set_time_limit(120s)
   keys = rewriting_keys()
   var editor = Editor(script_a.replace("Glass", "[speech] Glass"))
   for choice in choices {

@@ -46,8 +46,11 @@ fn check_every_swap(text: Str) {
   }
 }
 
+// Trying every swap on the model takes cubic time.
+type Choices = List<u8> where it.size <= 60
+
 test "any move keeps every type and every scene's speakers, with no needless choice" (
-  choices: List<u8>,
+  choices: Choices,
 ) {
   check_every_swap(choices.map(choice => copy stock[choice % stock.size]).join("\n"))
 }

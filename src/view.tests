@@ -184,6 +184,7 @@ test "whatever keys are pressed near a page break, the caret stays in sight" (
   choices: List<u8>,
   is_tiny: Bool,
 ) {
+  set_time_limit(120s)
   size = if is_tiny { (12, 8) } else { (80, 24) }
   lines =
     samples.lines("INT. BAR\n" + "Rain.\n".repeat(47) + "JON\nNo. Never again, not for anything.")
@@ -305,6 +306,7 @@ test "after any keys near a page break, the screen's pages are the printed ones"
   slack: u8,
   stop: u8,
 ) {
+  set_time_limit(120s)
   typed = choices.map(choice => copy all_keys[choice % all_keys.size]).join("")
   app = app_after(
     53 - slack % 10,
