@@ -81,7 +81,7 @@ Reading back a whole file is only tested. So are redo, a run of undos and undoin
 - A cut, paste, removal or replacement leaves all the text outside the selection as it was, with any type that was chosen for it. Text with no choice can gain one, when it's joined to text that has one.
 - It's refused exactly when one line would have text with two different choices, and then the script and the selection stay as they were. Otherwise what was pasted is there, with its text's choices, and the caret is after it.
 - What a cut or a copy puts on the clipboard is the selected text.
-- Swapping two scenes puts every line in its new place, with its words and any choice that it had, and adds none. That each line of text keeps its type is checked on every move, which would be dropped otherwise.
+- Swapping two scenes puts every line in its new place, with its words and any choice that it had, and adds no line. That each line of text keeps its type is checked on every move, which would be dropped otherwise.
 - One undo straight after a cut, paste, removal or move puts back the lines, their choices and the caret.
 - Selecting, copying and finding never change the script, and nothing is suggested while there's a selection.
 
