@@ -1,9 +1,8 @@
 # Notes
 
 ## Open questions
-- Are the spaces around a line's words part of its "text"? I took it that they aren't, as elsewhere. So a line brings its choice along once all its words are selected, and loses it if a removal across lines leaves only spaces.
-- What if a whole line with no choice is pasted on a blank line that has one? It takes that choice, as typed text would. A line of text that brings its own choice keeps its own.
-- Should an undo bring back the selection too? It puts back the lines, their choices and the caret, and selects nothing.
+- What if a new name wouldn't be recognized as a speaker's, as `Anna` wouldn't, or would make a speaker of a line of action? I took it that a rename changes no line's type. So such a line gets its old type as a choice, as after moving a scene, and is saved as `[speaker] Anna`.
+- Is a name that's still being typed, with no speech yet, a speaker's line for Ctrl-R? I went by the screen, which shows it as one. So it's renamed with the rest.
 
 ## Rules that must always hold
 1. No page ends on a scene heading or a speaker's name.
@@ -16,6 +15,8 @@
 8. Moving a scene changes only the order: no line is lost, added, reworded or given another type, and each scene keeps its speakers.
 9. Cutting and pasting never changes text outside the selection, or its chosen type.
 10. One undo puts back exactly what I had, choices included.
+11. A rename changes no words but that character's name on speakers' lines.
+12. One undo takes back the whole rename, and one redo makes it again.
 
 ## Other rules
 Types
@@ -52,17 +53,28 @@ Selecting, cutting and pasting
 - For Ctrl-Left and Ctrl-Right, a word is a run of non-spaces. With no word to go to, they go to the script's start or end.
 - Page marks are never selected. A selected line end is shown as one highlighted space. Nothing is suggested while there's a selection.
 - Typing, Enter or a paste replaces the selection, and Backspace or Delete removes it. Esc drops it. So does Ctrl-O, Tab or any other key that moves or edits, which then acts at the caret. Copying, saving, exporting, and a search that's canceled or finds nothing all keep it.
+- The spaces around a line's words aren't part of its text. So a line brings its choice along once all its words are selected, and loses it if a removal across lines leaves only spaces.
 - A removal within one line keeps that line's choice. Across lines, a line with no text left loses its choice, and what remains is joined.
 - A line whose text was all selected brings its choice along, and joins any text where it lands as two lines do. Part of a line, or a paste from the terminal, is plain text.
+- A whole line with no choice that's pasted on a blank line with one takes that choice, as typed text would. A line of text that brings its own choice keeps its own.
 - A removal, replacement or paste that would leave text with two different choices in one line is refused, and the script, selection and clipboard stay as they were. Only the outcome counts, so Enter can replace a selection that Delete can't remove.
 - With nothing to cut, copy or paste, there's only a message. That goes for an empty paste from the terminal too.
 - Each cut, paste, removal, replacement or move is one step for undo. A word that's typed over a selection is undone whole, with the replacement.
+- An undo puts back the lines, their choices and the caret, and selects nothing.
 
 Finding
 - A search selects the first match that starts at or after the caret, going round to the top. A match lies within one line as it was typed, so tags and page marks never match.
 - Case is ignored letter by letter, so `ß` doesn't match `SS`. A match never parts a letter from its accent.
 - The prompt starts empty. Typing, Backspace and both kinds of paste edit its text, the keys that save, export and quit work, and the others do nothing. A paste's line breaks become spaces there, and any at its end are dropped.
 - Ctrl-G repeats the last search that was entered, even if it found nothing.
+
+Renaming
+- A blank line isn't a speaker's line, whatever its choice. Where Ctrl-R only shows a message, the selection stays.
+- The prompt cuts the old name short if the row has no room for it.
+- A renamed line keeps the spaces around its name, and everything from its first `(` on. If it begins with `(`, all of it is the name, as in the scene list.
+- After a rename, working from the top, a line of text that would be recognized differently gets its old type as a choice. No other line gets one. A line that only gets a choice isn't counted as reworded.
+- The caret goes to the end of its line even if no line was reworded. It stays put if the rename is canceled or refused.
+- Nothing is suggested after a rename, or after undoing or redoing one.
 
 Files
 - Changes are saved within two seconds, and on any exit. A save writes UTF-8 with LF line ends, and a file that isn't UTF-8 is refused.
