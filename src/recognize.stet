@@ -25,21 +25,23 @@ pub fn elements(lines: [Line], typing: Size? = none) -> List<Element> {
 
 // Makes each line of text have the type that's given for it. Working from the top, one that would
 // be recognized differently gets that type as its choice.
-pub fn keep_kinds(edit lines: List<Line>, kinds: [Kind]) {
+pub fn keep_kinds(edit lines: List<Line>, kinds: [Kind], typing: Size? = none) {
   claim lines.size == old lines.size
   claim every index, was in old lines {
     lines[index].text == was.text
       and if was.chosen is not none or script.is_blank(was.text) { lines[index] == was }
   }
 
-  claim every index, element in elements(lines) {
+  claim every index, element in elements(lines, typing) {
     if not element.is_blank() { element.kind == kinds[index] }
   }
 
   var above: Kind? = none, cast = Set<Text>()
   for index, kind in kinds {
     has_text = not script.is_blank(lines[index].text)
-    if has_text and lines[index].chosen is none and guess(lines, index, above, cast, none) != kind {
+    if has_text
+        and lines[index].chosen is none
+        and guess(lines, index, above, cast, typing) != kind {
       lines[index].chosen = kind
     }
 
@@ -49,7 +51,7 @@ pub fn keep_kinds(edit lines: List<Line>, kinds: [Kind]) {
 
   // A guess also looks at the choice below it, which is made later. No such choice should change
   // one.
-  for index, element in elements(lines) {
+  for index, element in elements(lines, typing) {
     if not element.is_blank() and element.kind != kinds[index] { panic("a line changed its type") }
   }
 }

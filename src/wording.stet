@@ -108,6 +108,14 @@ pub fn speaker_name(text: Str) -> Text {
   standard_form(if name.is_empty() { text } else { name })
 }
 
+// Returns a speaker's line with another name in place of the one that `speaker_name` reads.
+pub fn with_name(text: Str, name: Str) -> Text {
+  (indent, rest) = unicode.split_prefix_where(text, c => c.is_space())
+  padded = if rest.starts_with("(") { rest } else { rest.cut('(').0 }
+  old_name = unicode.split_suffix_where(padded, c => c.is_space()).0
+  indent + name + rest[old_name.size..]
+}
+
 // Whether the line could be a name and its extensions, in any case. A sentence can't, and nor can
 // a shout or a transition such as CUT TO:.
 pub fn has_name_shape(text: Str) -> Bool {
