@@ -4,6 +4,7 @@ import ./document { Document }
 import ./layout { Layout }
 import ./passage
 import ./recognize
+import ./rename
 import ./reorder { Direction }
 import ./scenes { Scene }
 import ./script { Kind, Line, Position, Span }
@@ -36,6 +37,7 @@ pub type Command =
   | deselect
   | find
   | find_next
+  | rename
   | choose(Kind?)
   | choose_next
   | accept_suggestion
@@ -44,6 +46,11 @@ pub type Command =
   | redo
 
 pub data SceneList { scenes: List<Scene>, selected: Size }
+
+pub type Question = find | rename(character: Text)
+
+// `text` is what's been typed in answer so far.
+pub data Prompt { question: Question, text: Text = "" }
 
 pub type App {
   pub readonly document: Document,
@@ -59,8 +66,8 @@ pub type App {
   pub notice: Text = "",
   // The passage that was last cut or copied.
   pub readonly clipboard: Frozen<List<Line>>,
-  // What's been typed at the prompt for a search. This is none unless the prompt is open.
-  pub readonly prompt: Text? = none,
+  // This is none unless the prompt is open.
+  pub readonly prompt: Prompt? = none,
   last_search: Text? = none,
   // The column that a run of Up and Down keeps to, across shorter rows.
   goal_column: Int? = none,
@@ -160,8 +167,9 @@ pub fn App.run(edit self, command: Command) {
     :select(motion) => @move(motion, selects: true)
     :select_all => @select(Span { start: script.start, end: @document.end() })
     :deselect => @document.deselect()
-    :find => @prompt = ""
+    :find => @prompt = Prompt { question: :find }
     :find_next => @find_next()
+    :rename => @ask_for_name()
     :cut_selection => @cut_selection()
     :copy_selection => @copy_selection()
     :paste_clipboard => @paste(copy @clipboard.value)
@@ -224,7 +232,7 @@ fn App.paste(edit self, take pieces: List<Line>) {
 
 fn App.find_next(edit self) {
   wanted = @last_search else {
-    @prompt = ""
+    @prompt = Prompt { question: :find }
     return
   }
 
@@ -235,28 +243,68 @@ fn App.find_next(edit self) {
   }
 }
 
+fn App.ask_for_name(edit self) {
+  character = rename.character_of(@layout.elements[@document.caret.line]) else {
+    @notice = "To rename a character, put the caret on a speaker's line."
+    return
+  }
+
+  @document.deselect()
+  @prompt = Prompt { question: :rename(character) }
+}
+
+fn App.rename_character(edit self, character: Str, name: Str) {
+  if not rename.is_allowed(name) {
+    @notice = "Not renamed: a name can't have a parenthesis in it."
+    return
+  }
+
+  line = @document.caret.line
+  typing: Size? = if @is_typing { line } else { none }
+  renamed = rename.rename_character(@document.lines, typing, character, name)
+  caret = Position { line, offset: renamed.lines[line].text.size }
+  if renamed.count == 0 {
+    @document.move_to(caret)
+  } else {
+    @document.replace_all(renamed.lines, caret)
+    @layout = Frozen.of(Layout(@document.lines, typing))
+  }
+
+  @suggestions.clear()
+  @notice = if renamed.count == 1 { "Renamed 1 line." } else { "Renamed {renamed.count} lines." }
+}
+
 // While the prompt is open, commands come here in place of `run`.
 pub fn App.run_in_prompt(edit self, command: Command) {
-  claim @document.revision == old @document.revision
+  spec enters_name = command == :insert("\n") and (old @prompt)?.question is some(:rename(_))
+  claim if not enters_name { @document.revision == old @document.revision }
 
-  var text = @prompt.take() else return
+  var prompt = @prompt.take() else return
   @notice.clear()
   match command {
     :deselect => return
-    :insert("\n") => {
-      if text.is_empty() { return }
-      @last_search = text
-      return @find_next()
-    }
-    :insert(typed) => text.add(typed)
-    :paste(pieces) => text.add(passage.in_one_line(pieces))
-    :paste_clipboard => text.add(passage.in_one_line(@clipboard.value))
-    :delete_backward if not text.is_empty() =>
-      text.truncate(unicode.grapheme_start(text, text.size - 1))
+    :insert("\n") => return @answer(prompt)
+    :insert(typed) => prompt.text.add(typed)
+    :paste(pieces) => prompt.text.add(passage.in_one_line(pieces))
+    :paste_clipboard => prompt.text.add(passage.in_one_line(@clipboard.value))
+    :delete_backward if not prompt.text.is_empty() =>
+      prompt.text.truncate(unicode.grapheme_start(prompt.text, prompt.text.size - 1))
     else => {}
   }
 
-  @prompt = text
+  @prompt = prompt
+}
+
+fn App.answer(edit self, prompt: Prompt) {
+  match prompt.question {
+    :find => if not prompt.text.is_empty() {
+      @last_search = prompt.text
+      @find_next()
+    }
+    :rename(character) => if not script.is_blank(prompt.text) {
+      @rename_character(character, unicode.trim(prompt.text))
+    }
+  }
 }
 
 fn App.go_on_typing(edit self, command: Command) {
@@ -269,8 +317,9 @@ fn App.go_on_typing(edit self, command: Command) {
   @document.deselect()
   if not @is_typing and @document.revision == revision { return }
 
-  // Undoing a move isn't typing, so it doesn't make a speaker of a name that the caret lands on.
-  if @document.was_reordered {
+  // Undoing a move or a rename isn't typing, so it suggests nothing, and doesn't make a speaker of
+  // a name that the caret lands on.
+  if @document.was_script_wide {
     (@is_typing, @suggestions) = (false, [])
     @layout = Frozen.of(Layout(@document.lines, none))
     return
@@ -327,7 +376,7 @@ pub fn App.move_scene(edit self, direction: Direction) {
 
   @stop_typing()
   heading = Position { line: swap.destination(direction), offset: 0 }
-  @document.reorder(reorder.swap_scenes(@document.lines, swap), heading)
+  @document.replace_all(reorder.swap_scenes(@document.lines, swap), heading)
   @layout = Frozen.of(Layout(@document.lines, none))
   @scene_list = SceneList { scenes: scenes.list(@layout.elements), selected }
   @goal_column = none
@@ -350,7 +399,7 @@ fn apply(edit edited: Document, command: Command, suggestions: [Suggestion]) {
       edited.rewrite_line(first.applied_to(edited.current_line()))
     }
     :move(_) | :select(_) | :select_all | :deselect | :next_suggestion => {}
-    :cut_selection | :copy_selection | :paste_clipboard | :find | :find_next => {}
+    :cut_selection | :copy_selection | :paste_clipboard | :find | :find_next | :rename => {}
   }
 }
 

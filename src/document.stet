@@ -12,8 +12,9 @@ pub type Document {
   anchor: Position? = none,
   // This goes up with every change to the lines.
   pub readonly revision: Int = 0,
-  // Whether the last change moved a scene, or undid or redid that.
-  pub readonly was_reordered: Bool = false,
+  // Whether the last change was to the script as a whole, and not at the caret, or undid or redid
+  // such a change.
+  pub readonly was_script_wide: Bool = false,
   // The steps are frozen because the event loop copies the Document for each key.
   undo_steps: List<Frozen<Splice>> = [],
   redo_steps: List<Frozen<Splice>> = [],
@@ -26,7 +27,7 @@ pub type Document {
   }
 
 // A change that replaces the lines from `first` to `end`, and then puts the caret somewhere.
-data Splice { first: Size, end: Size, lines: List<Line>, caret: Position, reorders: Bool }
+data Splice { first: Size, end: Size, lines: List<Line>, caret: Position, is_script_wide: Bool }
 
 // `after` is `before` with `lines` in place of those from `first` to `end`.
 spec fn is_replaced(before: [Line], first: Int, end: Int, lines: [Line], after: [Line]) -> Bool {
@@ -210,15 +211,15 @@ pub fn Document.rewrite_line(edit self, take line: Line) {
   @replace_lines(caret.line, caret.line + 1, [line], caret)
 }
 
-// Takes the script's lines in a new order. Only the stretch that differs is kept for undo.
-pub fn Document.reorder(edit self, lines: [Line], caret: Position) {
+// Takes a new version of every line. Only the stretch that differs is kept for undo.
+pub fn Document.replace_all(edit self, lines: [Line], caret: Position) {
   require lines.size == @lines.size
   claim @lines == lines and @undoes_to(old self)
 
   var first = 0, end = lines.size
   while first < end and lines[first] == @lines[first] { first += 1 }
   while first < end and lines[end - 1] == @lines[end - 1] { end -= 1 }
-  @replace_lines(first, end, copy lines[first..end], caret, reorders: true)
+  @replace_lines(first, end, copy lines[first..end], caret, is_script_wide: true)
 }
 
 // Every change but an undo or a redo goes through here.
@@ -228,12 +229,12 @@ fn Document.replace_lines(
   end: Size,
   take lines: List<Line>,
   caret: Position,
-  reorders: Bool = false,
+  is_script_wide: Bool = false,
 ) {
   claim @undo_steps.last() is some(step)
     and is_replaced(@lines, step.first, step.end, step.lines, old @lines)
 
-  @undo_steps.push(Frozen.of(@apply(Splice { first, end, lines, caret, reorders })))
+  @undo_steps.push(Frozen.of(@apply(Splice { first, end, lines, caret, is_script_wide })))
   @redo_steps.clear()
 }
 
@@ -272,14 +273,14 @@ fn Document.apply(edit self, splice: Splice) -> Splice {
     end: @lines.size,
     lines: removed,
     caret: @caret,
-    reorders: splice.reorders,
+    is_script_wide: splice.is_script_wide,
   }
 
   @lines.append(rest)
   @caret = splice.caret
   @anchor = none
   @revision += 1
-  @was_reordered = splice.reorders
+  @was_script_wide = splice.is_script_wide
   @is_in_word = false
   inverse
 }

@@ -46,6 +46,7 @@ table shortcut(key: Key, mods: Mods) -> Command? {
   :char('v') | :ctrl  => :paste_clipboard
   :char('f') | :ctrl  => :find
   :char('g') | :ctrl  => :find_next
+  :char('r') | :ctrl  => :rename
   :escape    | :plain => :deselect
   :tab       | :plain => :accept_suggestion
   :tab       | :shift => :next_suggestion

@@ -2,7 +2,7 @@
 import unicode
 import extra/term_ui as ui
 import extra/tui { Frame, Style }
-import ./app { App }
+import ./app { App, Prompt }
 import ./keys
 import ./printing
 import ./rows { Content }
@@ -23,7 +23,7 @@ pub fn show(edit app: App, file_name: Str, is_saved: Bool) {
   status_bar(app, file_name, is_saved)
   if ui.is_pressed(:char('q'), mods: :ctrl) { ui.quit() }
   message_bar(app)
-  if app.prompt is some(text) { prompt_bar(text) }
+  if app.prompt is some(prompt) { prompt_bar(prompt) }
   if app.prompt is none and ui.is_pressed(:char('o'), mods: :ctrl) { app.open_scene_list() }
   if app.scene_list is not none { scene_dialog(edit app) }
 }
@@ -64,13 +64,27 @@ fn message_bar(app: App) {
 }
 
 // A long text scrolls, to keep its end in sight.
-fn prompt_bar(text: Str) {
+fn prompt_bar(prompt: Prompt) {
   ui.canvas(height: :fixed(1), (edit frame) => {
-    label = " Find: "
-    row = label + unicode.truncate_start(wrap.printable(text), frame.columns - label.size - 1)
+    room = frame.columns - 1  // The cursor takes a column.
+    label = prompt_label(prompt, room)
+    row = label + unicode.truncate_start(wrap.printable(prompt.text), room - wrap.width(label))
     frame.put(0, 0, row, Style {})
     frame.cursor = (wrap.width(row), 0)
   })
+}
+
+// `room` is for both the label and the text. A long name gives up to half of its room to the text.
+fn prompt_label(prompt: Prompt, room: Int) -> Text {
+  match prompt.question {
+    :find => " Find: "
+    :rename(character) => {
+      (before, after) = (" Rename ", " to: ")
+      spare = room - before.size - after.size
+      columns = max(spare - wrap.width(prompt.text), spare / 2)
+      before + unicode.truncate(wrap.printable(character), columns) + after
+    }
+  }
 }
 
 fn scene_dialog(edit app: App) {

@@ -1,0 +1,169 @@
+import ./editor {
+  Editor, after, ctrl, ctrl_shift, delete, down, end, escape, home, left, pasted, right, shift,
+  split_speech, up,
+}
+import ./printing
+import ./recognize
+
+// Script C, with these as its speakers' lines.
+fn script_with(first: Str, second: Str, voice: Str, last: Str) -> Text {
+  "INT. BAR - NIGHT / Mara waits. / {first} / You are late, Jon. / {second} / Sorry, Mara. / "
+    + "{voice} (V.O.) / He always is. /  / EXT. PIER - DAWN / MARA'S MOTHER / Come home. / "
+    + "[speaker] {last} / No."
+}
+
+const script_c = script_with("MARA", "JON", "mara", "Mara")
+const with_anna = script_with("ANNA", "JON", "ANNA", "ANNA")
+
+fn to_line(line: Size) -> Text { ctrl(home) + down.repeat(line) }
+
+const to_jon = to_line(4)
+const to_voice = to_line(6)
+
+fn rename_to(name: Str) -> Text { "{ctrl("r")}{name}\r" }
+
+// Returns the rows that have anything in them, without their margins.
+fn trimmed_rows(text: Str) -> Text {
+  text.lines().map(row => copy row.trim()).filter(row => not row.is_empty()).join(" / ")
+}
+
+test "Ctrl-R renames a character in the whole script, in any case and with any extension" {
+  var editor = after(script_c, to_voice + ctrl("r"))
+  expect editor.bottom_row() == "Rename MARA to:"
+  editor.press("ANNA\r")
+  expect editor.bottom_row() == "Renamed 3 lines."
+  expect editor.file() == with_anna and editor.caret() == (6, 11)
+  editor.press(ctrl("o"))
+  expect editor.highlighted()[1].trim() == "ANNA, JON"
+  editor.press(down)
+  expect editor.highlighted()[1].trim() == "MARA'S MOTHER, ANNA"
+}
+
+test "one undo takes back the whole rename, and one redo makes it again" {
+  var editor = after(script_c, to_voice + rename_to("ANNA") + ctrl("z"))
+  expect editor.file() == script_c and editor.caret() == (6, 0)
+  editor.press(ctrl("y"))
+  expect editor.file() == with_anna and editor.caret() == (6, 11)
+}
+
+test "taking another character's name makes the two one" {
+  var editor = after(script_c, to_jon + rename_to("MARA"))
+  expect editor.bottom_row() == "Renamed 1 line."
+  expect editor.file() == script_with("MARA", "MARA", "mara", "Mara")
+  editor.press(ctrl("o"))
+  expect editor.highlighted()[1].trim() == "MARA"
+}
+
+test "a name is saved as it was typed, and the same name again leaves nothing to undo" {
+  var editor = after(script_c, to_jon + rename_to(" McCOY "))
+  expect editor.file() == script_with("MARA", "McCOY", "mara", "Mara")
+  expect editor.frame.text().contains("MCCOY")
+  editor.press(each("", home) + rename_to("McCOY"))
+  expect editor.bottom_row() == "Renamed 0 lines." and editor.caret() == (4, 5)
+  editor.press(ctrl("z"))
+  expect editor.file() == script_c
+}
+
+test "only reworded lines are counted, and a rename of none keeps what there is to redo" {
+  var editor = after(script_c, to_voice + rename_to("MARA"))
+  expect editor.bottom_row() == "Renamed 2 lines."
+  editor.press(ctrl("z") + to_jon + rename_to("JON") + ctrl("y"))
+  expect editor.file() == script_with("MARA", "JON", "MARA", "MARA")
+}
+
+test "on any other line, Ctrl-R only shows a message" {
+  script = "{script_c} / (low) / [speaker] "
+  var editor = after(script, to_line(each(0, 1, 3, 8, 14, 15)) + shift(end))
+  selected = editor.highlighted()
+  editor.press(ctrl("r"))
+  expect editor.bottom_row() == "To rename a character, put the caret on a speaker's line."
+  expect editor.app.prompt is none and editor.highlighted() == selected and editor.file() == script
+}
+
+test "Esc or a blank name cancels, and a name with a parenthesis is refused" {
+  refusal = "Not renamed: a name can't have a parenthesis in it."
+  help = Editor(script_c).bottom_row()
+  var editor = after(script_c, to_jon)
+  for keys in ["TOM\x1b", "   \r", "TOM (O.S.)\r", "\r", "\u{a0}\r", "TOM(\r", "TOM)\r"] {
+    editor.press(ctrl("r"))
+    expect editor.bottom_row() == "Rename JON to:"
+    editor.press(keys)
+    expect editor.bottom_row() == if keys.has('(') or keys.has(')') { refusal } else { help }
+    expect editor.file() == script_c and editor.app.document.revision == 0
+    expect editor.app.prompt is none and editor.caret() == (4, 0)
+  }
+}
+
+test "a split speech goes on under the new name, on the screen and in print" {
+  editor = after(split_speech(), to_line(50) + rename_to("DR. OKAFOR"))
+  printed = printing.print_script(recognize.elements(editor.app.document.lines))
+  (foot, head) = ("DR. OKAFOR / Go home now, all of you. / (MORE)", "DR. OKAFOR (CONT'D) / Nobody")
+  rule = "─".repeat(26)
+  expect trimmed_rows(editor.frame.text()).contains("{foot} / {rule} page 2 {rule} / {head}")
+  expect trimmed_rows(printed).contains("{foot} / 2. / {head}")
+}
+
+test "Ctrl-R drops the selection, and goes by the caret's line" {
+  var editor = after(script_c, to_voice + shift(up).repeat(2) + ctrl("r"))
+  expect editor.bottom_row() == "Rename JON to:" and editor.highlighted().is_empty()
+  editor.press(escape)
+  expect editor.highlighted().is_empty() and editor.caret() == (4, 0)
+}
+
+test "the prompt is edited as the one for finding is, and leaves the last search alone" {
+  var editor = after(script_c, "{ctrl("f")}pier\r" + ctrl("c") + to_jon + ctrl("r"))
+  editor.press("\x7f東e\u{301}\x7f" + ctrl("v") + pasted("A\rB\r"))
+  editor.press(each(left, shift(up), delete, "\t", "\x1b2", ctrl(each("f", "g", "o", "r", "z"))))
+  expect editor.bottom_row() == "Rename JON to: 東PIERA B" and editor.frame.cursor == (25, 23)
+  expect editor.file() == script_c
+  editor.press("\r" + ctrl("g"))
+  expect editor.file() == script_with("MARA", "東PIERA B", "mara", "Mara")
+  expect editor.highlighted() == ["PIER"] and editor.caret() == (9, 9)
+}
+
+test "Ctrl-R does nothing while the scene list or the prompt for finding is open" {
+  var editor = after(script_c, to_jon + shift(right) + each(ctrl("o"), ctrl("f") + "go"))
+  before = editor.frame.runs()
+  editor.press(ctrl("r"))
+  expect editor.frame.runs() == before
+  editor.press(escape)
+  expect editor.bottom_row().ends_with("quit")
+}
+
+test "a long or wide name leaves room in the prompt for the new one" {
+  var editor = after("[speaker] {"東".repeat(30)}\x07", ctrl("r"))
+  expect editor.bottom_row() == "Rename {"東".repeat(30)}? to:" and editor.frame.cursor == (74, 23)
+  editor.press(pasted("word ".repeat(100) + "end"))
+  expect editor.bottom_row().starts_with("Rename {"東".repeat(16)}… to: …")
+  expect editor.bottom_row().ends_with("word end") and editor.frame.cursor == (79, 23)
+}
+
+test "nothing is suggested after a rename, its undo or its redo" {
+  var editor = after(script_c, to_line(2) + end + "\x7fA")
+  expect editor.bottom_row().starts_with("Tab: MARA'S MOTHER")
+  for keys in [rename_to("MAR"), ctrl("z"), ctrl("y")] {
+    editor.press(keys)
+    expect editor.app.suggestions.is_empty()
+  }
+}
+
+test "a rename is a step of its own, between the letters that are typed before and after it" {
+  var editor = after(script_c, to_jon + end + "A" + rename_to("Tom") + "m")
+  for name in ["[speaker] Tomm", "[speaker] Tom", "JONA", "JON"] {
+    expect editor.file() == script_with("MARA", name, "mara", "Mara")
+    editor.press(ctrl("z"))
+  }
+}
+
+test "a name that has no speech yet is renamed while it's shown as a speaker" {
+  var editor = after(script_c, "\r\rMARA" + rename_to("ANNA"))
+  expect editor.bottom_row() == "Renamed 4 lines." and editor.file() == "{with_anna} /  / ANNA"
+  expect editor.frame.text().contains("Speaker")
+  editor.press(ctrl_shift(left) + ctrl("r"))
+  expect editor.app.prompt is none
+}
+
+test "a large count has no commas" {
+  editor = after("MARA / Go. / ".repeat(1000), to_line(0) + rename_to("ANNA"))
+  expect editor.bottom_row() == "Renamed 1000 lines."
+}
