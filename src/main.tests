@@ -11,6 +11,7 @@ const ctrl_e = "\x05"
 const ctrl_f = "\x06"
 const ctrl_o = "\x0f"
 const ctrl_q = "\x11"
+const ctrl_r = "\x12"
 const ctrl_s = "\x13"
 const ctrl_y = "\x19"
 const ctrl_z = "\x1a"
@@ -110,6 +111,25 @@ test "a move, a cut and a paste are each saved by themselves" with scenarios {
     }
 
     expect quit(editor) == 0
+  })
+}
+
+test "a rename is saved by itself, and so are its undo and redo" with scenarios {
+  scenarios.run(main, autostart: false, () => {
+    (before, renamed) = ("MARA\nGo.\nmara (O.S.)\nNo.\n", "[speaker] Al\nGo.\nAl (O.S.)\nNo.\n")
+    write_file("play.txt", before)
+    editor = open_editor()
+    for (keys, saved) in [("\x1b[A{ctrl_r}Al\r", renamed), (ctrl_z, before), (ctrl_y, renamed)] {
+      editor.type_text(keys)
+      scenarios.wait(2100ms)
+      expect read_file("play.txt") == saved
+    }
+
+    // A name that hasn't been entered is neither exported nor saved.
+    press(editor, "{ctrl_r}TOM{ctrl_e}", "Wrote")
+    expect screen(editor).lines()[23] == " Rename AL to: TOM"
+    expect read_file("play.scenes.txt") == "Before the first scene\n   AL\n"
+    expect quit(editor) == 0 and read_file("play.txt") == renamed
   })
 }
 

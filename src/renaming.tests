@@ -167,3 +167,51 @@ test "a large count has no commas" {
   editor = after("MARA / Go. / ".repeat(1000), to_line(0) + rename_to("ANNA"))
   expect editor.bottom_row() == "Renamed 1000 lines."
 }
+
+// The whole screen is drawn several times for each choice.
+type Choices = List<(u8, u8)> where it.size <= 20
+
+test "after any keys, a rename keeps the types on the screen, and is one step for undo and redo" (
+  choices: Choices,
+) {
+  set_time_limit(120s)
+  keys: List<Text> = [
+    up,
+    down,
+    to_jon,
+    to_voice,
+    ctrl(end),
+    shift(up),
+    "\r",
+    "\r\rJON",
+    "\x7f",
+    "\t",
+    "\x1b3",
+    ctrl("z"),
+  ]
+  names = ["ANNA", "MARA", "jon", "int. hall", "No."]
+  var editor = after(script_c, to_jon)
+  for (key, name) in choices {
+    editor.press(keys[key % keys.size] + ctrl("r"))
+    if editor.app.prompt is none { continue }
+
+    before = copy editor.app
+    editor.press(names[name % names.size] + "\r")
+    renamed = copy editor.app.document
+    expect editor.bottom_row().starts_with("Renamed")
+    for index, was in before.layout.elements {
+      expect was.is_blank() or editor.app.layout.elements[index].kind == was.kind
+    }
+
+    if renamed.lines == before.document.lines {
+      expect renamed.revision == before.document.revision
+      continue
+    }
+
+    for (step, expected) in [("z", before.document), ("y", renamed)] {
+      editor.press(ctrl(step))
+      expect editor.app.document.lines == expected.lines
+      expect editor.app.document.caret == expected.caret
+    }
+  }
+}

@@ -27,10 +27,12 @@ fn main() {
 
   (cut_and_paste_all, replace_late, move_up) =
     ("\x01\x03\x18\x16", "\x06LATE\rsoon", "\x0f\x1b[1;2A")
-  terminal.add("{cut_and_paste_all}{replace_late}{move_up}\x11".bytes)
+  rename_undo_redo = "\r\x06MARA\r\x12ANNA\r\x1a\x19"
+  terminal.add("{cut_and_paste_all}{replace_late}{move_up}{rename_undo_redo}\x11".bytes)
   while tasks.limit_waits(60s, () => terminal.next()) is not none {}
   if not exec.wait_for_end(child) is :exited(0) { panic("it didn't end cleanly") }
 
-  expected = rooms[room.size..] + pier.replace("late", "soon") + room
+  moved = rooms[room.size..] + pier.replace("late", "soon") + room
+  expected = moved.replace("MARA", "ANNA").replace("mara", "ANNA")
   if io.read_text("rewrite.txt") != expected { panic("it saved something else") }
 }
