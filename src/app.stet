@@ -156,6 +156,8 @@ pub fn App.run(edit self, command: Command) {
     @document.revision == old @document.revision
   }
 
+  claim if command is :rename { @document.revision == old @document.revision }
+
   is_vertical = command is :move(:rows(_)) | :select(:rows(_))
   if command is not :deselect | :copy_selection {
     @goal_column = if is_vertical { @column() } else { none }
@@ -267,6 +269,7 @@ fn App.rename_character(edit self, character: Str, name: Str) {
     @document.move_to(caret)
   } else {
     @document.replace_all(renamed.lines, caret)
+    prove typing == typed_line(@document, @is_typing)
     @layout = Frozen.of(Layout(@document.lines, typing))
   }
 
@@ -278,6 +281,17 @@ fn App.rename_character(edit self, character: Str, name: Str) {
 pub fn App.run_in_prompt(edit self, command: Command) {
   spec enters_name = command == :insert("\n") and (old @prompt)?.question is some(:rename(_))
   claim if not enters_name { @document.revision == old @document.revision }
+  claim if @document.revision != old @document.revision {
+    @document.undoes_to(old @document)
+      and old @prompt is some(Prompt { question: :rename(character), text })
+      and rename.changes_only_name(
+        old @document.lines,
+        typed_line(old @document, old @is_typing),
+        character,
+        unicode.trim(text),
+        @document.lines,
+      )
+  }
 
   var prompt = @prompt.take() else return
   @notice.clear()

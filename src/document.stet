@@ -245,7 +245,15 @@ pub spec fn Document.undoes_to(self, earlier: Document) -> Bool {
     and step.caret == earlier.caret
 }
 
+// One redo would put back the lines and the caret of this later version.
+spec fn Document.redoes_to(self, later: Document) -> Bool {
+  @redo_steps.last() is some(step)
+    and is_replaced(@lines, step.first, step.end, step.lines, later.lines)
+    and step.caret == later.caret
+}
+
 pub fn Document.undo(edit self) {
+  claim if not (old @undo_steps).is_empty() { @redoes_to(old self) }
   claim every earlier: Document {
     if (old self).undoes_to(earlier) { @lines == earlier.lines and @caret == earlier.caret }
   }
@@ -255,6 +263,10 @@ pub fn Document.undo(edit self) {
 }
 
 pub fn Document.redo(edit self) {
+  claim every later: Document {
+    if (old self).redoes_to(later) { @lines == later.lines and @caret == later.caret }
+  }
+
   step = @redo_steps.pop() else return
   @undo_steps.push(Frozen.of(@apply(step.value)))
 }

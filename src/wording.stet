@@ -110,10 +110,15 @@ pub fn speaker_name(text: Str) -> Text {
 
 // Returns a speaker's line with another name in place of the one that `speaker_name` reads.
 pub fn with_name(text: Str, name: Str) -> Text {
-  (indent, rest) = unicode.split_prefix_where(text, c => c.is_space())
-  padded = if rest.starts_with("(") { rest } else { rest.cut('(').0 }
-  old_name = unicode.split_suffix_where(padded, c => c.is_space()).0
-  indent + name + rest[old_name.size..]
+  // The extensions are kept.
+  claim if text.bytes.find('(') is some(at) and not bare_name(text).is_empty() {
+    result.bytes.ends_with(text.bytes[at..])
+  }
+
+  end = if bare_name(text).is_empty() { text.size } else { text.bytes.find_or_end('(') }
+  (indent, padded_name) = unicode.split_prefix_where(text[..end], c => c.is_space())
+  spaces = unicode.split_suffix_where(padded_name, c => c.is_space()).1
+  indent + name + spaces + text[end..]
 }
 
 // Whether the line could be a name and its extensions, in any case. A sentence can't, and nor can
