@@ -37,6 +37,7 @@ Try typing this. A blank line ends a speech.
 | Ctrl-X, Ctrl-C, Ctrl-V | Cut, copy, paste. Ctrl-C doesn't quit |
 | Ctrl-F | Find text, in any case. Enter selects the next match, and Esc cancels |
 | Ctrl-G | Find it again |
+| Ctrl-R | On a speaker's line, rename that character in the whole script. Enter renames, and Esc cancels |
 
 The script's file is plain text, as you typed it. A line whose type you chose begins with a tag such as `[speech] `, and has a dot beside it on the screen. NOTES.md has the finer rules.
 
@@ -44,6 +45,11 @@ The script's file is plain text, as you typed it. A line whose type you chose be
 Typing, Enter or a paste replaces the selection, and Backspace or Delete removes it. The clipboard is the editor's own, and lasts until you quit. A line whose text was all selected brings its chosen type along, while part of a line is plain text. An edit that would leave text with two different choices in one line is refused.
 
 When you move a scene, a line that would be recognized differently in the new order gets its old type as a choice. Each cut, paste, removal, replacement or move is one step for undo.
+
+## Renaming a character
+Put the caret on one of the character's speaker lines, press Ctrl-R, type the new name and press Enter. It goes on all of them, whatever their case, and each keeps its extensions, such as `(V.O.)`. The name is saved as you typed it, and can't have a parenthesis in it. If another character has it already, the two become one. Mentions in action, speech, directions and headings keep their wording. One undo takes it all back.
+
+As with a move, a line that would be recognized differently gets its old type as a choice. So if you rename MARA to `Anna`, which isn't in capitals, her first line is saved as `[speaker] Anna`.
 
 ## Where the guesses stop
 Names, headings and the ends of sentences are guessed from wording. If a line gets the wrong type, choose it by hand.
@@ -75,7 +81,7 @@ These stop at a list of pages and their rows. Where a row wraps, which lines get
 
 For the caret's line, keeping its choice is proved from the editor's command down. For the other lines, it's proved of `Document.insert`, `Document.paste` and `Document.delete`, and that a command does no more is only tested.
 
-Reading back a whole file is only tested. So are redo, a run of undos and undoing a typed word, apart from the step that each change works out, which would restore the lines exactly.
+Reading back a whole file is only tested. So are a run of undos or redos, and undoing a typed word, apart from the step that each change works out, which would restore the lines exactly.
 
 **Rewriting**
 - A cut, paste, removal or replacement leaves all the text outside the selection as it was, with any type that was chosen for it. Text with no choice can gain one, when it's joined to text that has one.
@@ -86,6 +92,16 @@ Reading back a whole file is only tested. So are redo, a run of undos and undoin
 - Selecting, copying and finding never change the script, and nothing is suggested while there's a selection.
 
 The second is proved of `Document.paste`, and the rest of `App`. These are only tested: which copied lines bring their choices, where a moved scene begins and ends, that it keeps its speakers, that no line gets a needless choice, what a search finds, and what's highlighted.
+
+**Renaming**
+- A rename rewrites each speaker's line of that character, and leaves every other line's words as they were. No line is added or lost, or loses its choice. That each line of text keeps its type is checked on every rename, which would be dropped otherwise.
+- One undo straight after a rename puts back the lines, their choices and the caret.
+- One redo straight after any undo puts back what that undid (`Document.redo`).
+- A rewritten line still ends with its extensions (`wording.with_name`).
+- The count is the number of lines whose text changed (`rename.rename_character`).
+- Ctrl-R doesn't change the script, and nor does any key at a prompt but Enter for a new name.
+
+These are only tested: that a rewritten line has the new name in place of the old, which spellings are one character's, that the prompt is for the caret's character, which names are accepted and that Enter then renames, that no line gets a needless choice, where the caret goes, and the messages.
 
 **The screen** (`App`)
 - The layout is always that of the script as it is now. After you open the script, move the caret, open the scene list or export, it has no allowance for a name that's being typed, until your next edit.
@@ -109,7 +125,7 @@ What a save puts in the file, noticing somebody else's change, saving within two
 ## What else is only tested
 Guessing a line's type, suggestions, what each key does, and keeping text within the margins.
 
-Each key lays out the whole script again, which takes about 5 ms for 135 pages, and ten times that for ten times the pages. On 180 pages, a search, a scene's move or a paste of the whole script takes about 15 ms or less.
+Each key lays out the whole script again, which takes about 5 ms for 135 pages, and ten times that for ten times the pages. On 180 pages, a search, a scene's move or a paste of the whole script takes about 15 ms or less. A rename takes about 10 ms on 135 pages.
 
 ## The code
 | In src/ | What it has |
@@ -117,7 +133,7 @@ Each key lays out the whole script again, which takes about 5 ms for 135 pages, 
 | script, wording, recognize | Lines, and how their types are decided |
 | wrap, rows, sentences, breaks, pages | Rows and pages. page_rules has the terms of their proofs |
 | printing, scenes | The two outputs |
-| passage, search, reorder | Cutting and pasting, finding, and moving scenes |
+| passage, search, reorder, rename | Cutting and pasting, finding, moving scenes, and renaming a character |
 | document, suggest, layout, app | The editor's state |
 | keys, view, main | The terminal |
 | script_file, storage | The file |
