@@ -62,6 +62,8 @@ Names, headings and the ends of sentences are guessed from wording. If a line ge
 ## What's proved
 A proof covers the calls that return. That the code doesn't panic is only tested: indexes and the caret's place are checked as it runs, and a key that panics is dropped, leaving the script as it was.
 
+The proofs about editing begin at the editor's commands, so that each key runs the right command is only tested. Where undo or redo is called proved, the proof is that an edit stores the right step, and that applying that step restores the script. That Ctrl-Z and Ctrl-Y apply it is only tested.
+
 **Pages** (`pages.paginate`)
 - A page's text stops at a heading or a name only at the end of the script, or if it holds nothing but headings and names and has no room for a row of what follows them. Then `(CONTINUED)` closes it.
 - A page has `(MORE)`, and the next repeats the speaker's name, exactly when a speech is split between them. A speech with no name over it repeats none.
@@ -73,38 +75,39 @@ A proof covers the calls that return. That the code doesn't panic is only tested
 These stop at a list of pages and their rows. Where a row wraps, which lines get a blank row between them, recognizing the end of a sentence, and writing the pages as text are only tested.
 
 **Chosen types**
-- Choosing a type sets it on the caret's line, and keeps that line's text.
+- Choosing a type sets it on the caret's line, and keeps that line's text. That's proved for Alt-0 to Alt-5, and only tested for Ctrl-T.
 - Recognition never overrules a type that you chose, and nor does accepting a suggestion.
 - With nothing selected, typing or pasting plain text in a line keeps its choice. If that splits the line, each side that has any of its text keeps it. Other lines are left as they were.
 - With nothing selected, deleting keeps the choice of each line that had text, or a join is refused and changes nothing. It's refused only if the two lines have different choices.
 - A line reads back from its tagged form with the same text and choice.
 
-For the caret's line, keeping its choice is proved from the editor's command down. For the other lines, it's proved of `Document.insert`, `Document.paste` and `Document.delete`, and that a command does no more is only tested.
+For typing, pasting and deleting, the proof about the caret's line covers the whole command. The proof about the other lines covers just the edit itself (`Document.insert`, `Document.paste` and `Document.delete`), and that the command does nothing more is only tested.
 
-Reading back a whole file is only tested. So are a run of undos or redos, and undoing a typed word, apart from the step that each change works out, which would restore the lines exactly.
+Reading back a whole file, several undos or redos in a row, and undoing a typed word are only tested.
 
 **Rewriting**
 - A cut, paste, removal or replacement leaves all the text outside the selection as it was, with any type that was chosen for it. Text with no choice can gain one, when it's joined to text that has one.
-- It's refused exactly when one line would have text with two different choices, and then the script and the selection stay as they were. Otherwise what was pasted is there, with its text's choices, and the caret is after it.
+- Such an edit is refused exactly when one line would have text with two different choices, and then the script and the selection stay as they were. Otherwise what was pasted is there, with its text's choices, and the caret is after it. This is proved of the edit itself (`Document.paste`).
 - What a cut or a copy puts on the clipboard is the selected text.
 - Swapping two scenes puts every line in its new place, with its words and any choice that it had, and adds no line. That each line of text keeps its type is checked on every move, which would be dropped otherwise.
 - One undo straight after a cut, paste, removal or move puts back the lines, their choices and the caret.
 - Selecting, copying and finding never change the script, and nothing is suggested while there's a selection.
 
-The second is proved of `Document.paste`, and the rest of `App`. These are only tested: which copied lines bring their choices, where a moved scene begins and ends, that it keeps its speakers, that no line gets a needless choice, what a search finds, and what's highlighted.
+These are only tested: that a cut, copy, paste, removal or move is carried out when you ask for it, which copied lines bring their choices, which scenes are swapped and where they begin and end, that they keep their speakers, that no line gets a needless choice, what a search finds, and what's highlighted.
 
 **Renaming**
-- A rename rewrites each speaker's line of that character, and leaves every other line's words as they were. No line is added or lost, or loses its choice. That each line of text keeps its type is checked on every rename, which would be dropped otherwise.
-- One undo straight after a rename puts back the lines, their choices and the caret.
+- A rename rewrites each speaker's line of that character, and leaves every other line's words as they were. No line is added or lost, or loses its choice. The speakers' lines are those that the screen shows as such, including a name that's still being typed.
+- Each line of text keeps the type that it had on the screen. That's checked on every rename, and one that failed the check would be dropped.
+- If a rename changed anything, one undo straight after it puts back the lines, their choices and the caret.
 - One redo straight after any undo puts back what that undid (`Document.redo`).
-- A rewritten line still ends with its extensions (`wording.with_name`).
+- A rewritten line still ends with its extensions, if it had a name before them (`wording.with_name`). A line that begins with `(` is replaced whole.
 - The count is the number of lines whose text changed (`rename.rename_character`).
 - Ctrl-R doesn't change the script, and nor does any key at a prompt but Enter for a new name.
 
 These are only tested: that a rewritten line has the new name in place of the old, which spellings are one character's, that the prompt is for the caret's character, which names are accepted and that Enter then renames, that no line gets a needless choice, where the caret goes, and the messages.
 
 **The screen** (`App`)
-- The layout is always that of the script as it is now. After you open the script, move the caret, open the scene list or export, it has no allowance for a name that's being typed, until your next edit.
+- The layout is always that of the script as it is now. While you type, a name with no speech yet may be laid out as a speaker. That stops when you move the caret, open the scene list or export, and doesn't start again until your next edit. A script that's just been opened has no such name.
 - An export is made from the same line types that `--print` would work out for those lines.
 
 The layout and the print both get their pages from `paginate`. That the screen then draws the rows that are printed is only tested, after generated keys and with blank rows included.
@@ -117,7 +120,7 @@ Comparing spellings of a name, the order of the speakers, and the report's text 
 
 **Saving**
 - Every change to the lines, including an undo or a redo, raises the revision by which the editor knows that there's something to save.
-- A revision is marked as saved only after a write has succeeded, and a save that fails leaves it unsaved. Once the script has been edited, every save that succeeds has written the file or read it again. When the editor closes, the script is saved or else printed.
+- A revision is marked as saved only after a write has succeeded, and a save that fails leaves it unsaved. Once the script has been edited, every save that succeeds has written the file or read it again. When the editor closes, the script is saved, in its file or a copy, or else printed.
 - Only a save, a conflict's copy and an export write files. A copy never replaces a file.
 
 What a save puts in the file, noticing somebody else's change, saving within two seconds, and keeping an export off the script are only tested. Those tests include a power cut or a disk error at each step of a save, a full disk, and two editors on one file. Two of these editors take turns by a lock. Another program doesn't take it, so a change that it makes in the instant between a save's last check and its rename would be lost. The file isn't watched, so if someone replaces it after your last save, that's noticed only at your next edit, Ctrl-S or exit.
