@@ -1,0 +1,55 @@
+// Who speaks, as a script is typed or opened.
+import ./editor { Editor, after, ctrl, left }
+import ./printing
+import ./recognize
+import ./scenes
+
+fn typed(script: Str) -> Editor { after("", script.replace(" / ", "\r")) }
+
+fn Editor.report(self) -> Text { scenes.report(recognize.elements(@app.document.lines)) }
+
+// Returns the type that's shown for each line of text.
+fn Editor.kinds(self) -> Text {
+  @app.layout.elements
+    .filter(element => not element.is_blank())
+    .map(element => copy element.kind.name)
+    .join(" ")
+}
+
+test "a name under a direction speaks, whether it's typed or opened" {
+  script = "INT. BAR - DAY / MARA / Bye. / (exits) / JON / Wait."
+  editor = each(typed(script), Editor(script))
+  expect editor.report() == "1. INT. BAR - DAY\n   MARA, JON\n" and editor.file() == script
+  expect printing.print_script(recognize.elements(editor.app.document.lines))
+    .ends_with("(exits)\n\n{" ".repeat(22)}JON\n{" ".repeat(10)}Wait.\n")
+}
+
+test "a name under a direction is a speaker while it's being typed, and isn't suggested" {
+  var editor = typed("JON / Well? / MARA / (nods) / ")
+  for (keys, kinds) in [("J", "speech"), ("O", "speaker"), ("N\r", "speaker"), (left, "speech")] {
+    expect editor.app.suggestions.is_empty()
+    editor.press(keys)
+    expect editor.kinds() == "speaker speech speaker direction {kinds}"
+  }
+}
+
+test "someone who only nods isn't listed, and the name under the nod is renamed" {
+  var editor = Editor("INT. BAR - DAY / JON / Well? / MARA / (nods) / JON (O.S.) / Good.")
+  expect editor.report() == "1. INT. BAR - DAY\n   JON\n"
+  editor.press("{ctrl("f")}JON\r{ctrl("r")}TOM\r")
+  expect editor.bottom_row() == "Renamed 2 lines."
+  expect editor.file() == "INT. BAR - DAY / TOM / Well? / MARA / (nods) / TOM (O.S.) / Good."
+}
+
+test "a shout, a name in small letters or a name with nothing under it is still said" {
+  (added, kinds) = each(
+    ("(shouting) / GET OUT! / Now.", "direction speech speech"),
+    ("(softly) / Jon / I mean it.", "direction speech speech"),
+    ("(shouting) / JON /  / She runs.", "direction speech action"),
+    ("(shouting) / [speech] JON / Come back.", "direction speech speech"),
+    ("JON / Come back.", "speech speech"),
+  )
+  editor = Editor("INT. BAR - DAY / JON / Well? / MARA / {added}")
+  expect editor.kinds() == "heading speaker speech speaker {kinds}"
+  expect editor.report() == "1. INT. BAR - DAY\n   JON, MARA\n"
+}
