@@ -75,6 +75,14 @@ fn guess(lines: [Line], index: Size, above: Kind?, cast: Set<Text>, typing: Size
   if is_in_dialogue { :speech } else { :action }
 }
 
+// A direction hides no name in capitals, and makes a speaker of nothing else.
+pub proof fn name_under_direction(lines: [Line], index: Size, cast: Set<Text>, typing: Size?) {
+  require index < lines.size
+  claim (guess(lines, index, :direction, cast, typing) is :speaker)
+    == (guess(lines, index, :speech, cast, typing) is :speaker
+      and wording.is_in_capitals(wording.bare_name(lines[index].text)))
+}
+
 fn is_speaker(lines: [Line], index: Size, cast: Set<Text>, typing: Size?) -> Bool {
   text = lines[index].text
   if not wording.has_name_shape(text) { return false }

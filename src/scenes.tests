@@ -138,3 +138,20 @@ test "the report names those who were given words in each scene" (passages: List
 
   expect report(recognize.elements(lines)) == expected
 }
+
+test "with no blank lines, each turn is its speaker's, however the one before it ended" (
+  turns: List<(Person, Bool, List<Bool>)>,
+) {
+  var text = "INT. BAR", cast = List<Text>()
+  for (person, has_extension, are_words) in turns {
+    if are_words.is_empty() { continue }
+    text.add("\n{name_of(person)}{if has_extension { " (on phone)" } else { "" }}")
+    for is_words in are_words {
+      text.add(if is_words { "\nGo." } else { "\n(nods)" })
+    }
+
+    if are_words.has(true) { cast.push_unique(name_of(person)) }
+  }
+
+  expect list(samples.elements(text)) == [Scene { number: 1, line: 0, speakers: cast }]
+}
