@@ -23,8 +23,9 @@ Types
 - A heading opens with INT, EXT, INT/EXT or I/E and a period or a space, in any case. Directly under a direction, a name or a line that could be one, it also has to be in capitals or end in a dash and a time. A label over such a heading, as `COLD OPEN` might be, is action.
 - That dash is `-`, `--`, `–` or `—`, with space on each side. The time is day, night, morning, afternoon, evening, dawn, dusk, later or continuous, in any case, with nothing but spaces after it.
 - A speaker is a name of up to 38 columns with a line directly under it. It's in capitals, or is someone who has spoken earlier. It may have extensions such as `(V.O.)`, and doesn't end in a sentence's punctuation.
+- A line directly under a speaker's name is never guessed to be another. Directly under a direction, a name is a speaker if it's in capitals and would be one under speech, even while it's being typed. No name is suggested in either place, unless the line is chosen as a speaker's.
 - Wherever a name or a heading has to be in capitals, a word may begin with Mc, Mac, De, Di, Du, La or Le, spelled just so, directly before a capital. Its other letters must be capitals. A word is a run of letters and digits, so `LEE-McCOY` has two.
-- While a name is being typed, it's laid out as a speaker before it has any speech. If the caret moves away or the script is exported first, it becomes action, and the page breaks follow.
+- While a name is being typed, it's laid out as a speaker before it has any speech. If the caret moves away or the script is exported first, it becomes action, or speech if it's directly under dialogue, and the page breaks follow.
 - In dialogue, a line that's all in parentheses is a direction, and any other line that isn't a heading or a speaker is speech. Everything else is action.
 - Transitions aren't a type, so `CUT TO:` is action, or speech if it's directly under dialogue.
 - A hand-chosen speech with no name over it is nobody's. It adds no one to the scene list, and goes on overleaf under a bare `(CONT'D)`.

@@ -55,6 +55,7 @@ As with a move, a line that would be recognized differently gets its old type as
 Names, headings and the ends of sentences are guessed from wording. If a line gets the wrong type, choose it by hand.
 
 - **Names** are in capitals, unless they've spoken earlier. In a name or a heading, a word may begin with Mc, Mac, De, Di, Du, La or Le directly before a capital, as in `McCLANE` or `DR. DeLUCA`. It's shown all in capitals, and saved as you typed it. `McClane`, `De LUCA` and `VanDYKE` aren't recognized.
+- **Directly under a direction,** a name has to be in capitals, even if it has spoken. There, as under speech, a shout with no punctuation can be taken for a name: `GET OUT` is a speaker if there's a line directly under it, while `GET OUT!` is speech.
 - **Headings** open with INT, EXT or I/E, in any case. Directly under a name, a direction or a label such as `COLD OPEN`, one also has to be in capitals, or end in a dash and a time, as `int. bar - night` does. The dash is `-`, `--`, `–` or `—`, with space on each side. The times are day, night, morning, afternoon, evening, dawn, dusk, later and continuous. So `int. bar`, `int. bar - noon` and `int. bar - night.` are speech there, and the label becomes their speaker, while a spoken `Ext. 204 - later` is a heading.
 - **Sentences** end at `.`, `!`, `?`, `…` or a full-width stop, and any closing marks. One that ends like an initial or a title ("3-D.", "Main St.") isn't seen to end.
 - **The quotes `“`, `‘` and `«`** close a quotation only between a sentence's stop and the next space or the line's end, with nothing but closing marks around them, as in `„Geh.“` or `»Geh.«`. So a French opening quote with no space before it, as in `Alors...« Quoi ? »`, is taken to end a sentence, and a shout with no stop, such as `„RAUS“`, can be taken for a name.
@@ -73,6 +74,11 @@ The proofs about editing begin at the editor's commands, so that each key runs t
 - The pages hold all of the script's text, once and in order, and none has too many rows.
 
 These stop at a list of pages and their rows. Where a row wraps, which lines get a blank row between them, recognizing the end of a sentence, and writing the pages as text are only tested.
+
+**Names**
+- Directly under a direction, a line is guessed to be a speaker's exactly when its name is in capitals and it would be one under speech (`recognize.guess`).
+
+What counts as capitals, a name or a heading, and giving each guess the type of the line above, are only tested.
 
 **Chosen types**
 - Choosing a type sets it on the caret's line, and keeps that line's text. That's proved for Alt-0 to Alt-5, and only tested for Ctrl-T.
@@ -126,7 +132,7 @@ Comparing spellings of a name, the order of the speakers, and the report's text 
 What a save puts in the file, noticing somebody else's change, saving within two seconds, and keeping an export off the script are only tested. Those tests include a power cut or a disk error at each step of a save, a full disk, and two editors on one file. Two of these editors take turns by a lock. Another program doesn't take it, so a change that it makes in the instant between a save's last check and its rename would be lost. The file isn't watched, so if someone replaces it after your last save, that's noticed only at your next edit, Ctrl-S or exit.
 
 ## What else is only tested
-Guessing a line's type, suggestions, what each key does, and keeping text within the margins.
+The rest of guessing a line's type, suggestions, what each key does, and keeping text within the margins.
 
 Each key lays out the whole script again, which takes about 5 ms for 135 pages, and ten times that for ten times the pages. On 180 pages, a search, a scene's move or a paste of the whole script takes about 15 ms or less. A rename takes about 10 ms on 135 pages.
 

@@ -71,7 +71,9 @@ fn guess(lines: [Line], index: Size, above: Kind?, cast: Set<Text>, typing: Size
 
   if is_heading { return :heading }
   if is_in_dialogue and wording.is_parenthesized(text) { return :direction }
-  if not awaits_speech and is_speaker(lines, index, cast, typing) { return :speaker }
+
+  could_be_name = not awaits_speech or (above is some(:direction) and wording.is_sure_name(text))
+  if could_be_name and is_speaker(lines, index, cast, typing) { return :speaker }
   if is_in_dialogue { :speech } else { :action }
 }
 

@@ -124,9 +124,22 @@ test "someone who has spoken is recognized in lower case" {
   expect kinds("mara\nHi.\n\nMARA\nHi.\n\nmara\nHi.") == "AA.NS.NS"
 }
 
-test "what follows a name or a direction is said, however it looks" {
-  expect kinds("MARA\nNO\n(beat)\nJON\nWait.") == "NSDSS"
+test "what follows a name is said, however it looks" {
+  expect kinds("MARA\nNO\n(beat)\nJON\nWait.") == "NSDNS"
   expect kinds("MARA\nExt. 204, please.") == "NS"
+}
+
+test "under a direction, only what's in capitals and would be a speaker under speech is one" {
+  for (line, under_speech, under_direction) in [
+    ("McCOY (on phone)", "NS", "NS"),
+    ("mara", "NS", "SS"),
+    ("GET OUT!", "SS", "SS"),
+    ("INT. VOICE", "HA", "HA"),
+    ("INT. VOICE (on phone)", "HA", "SS"),
+  ] {
+    expect kinds("MARA\nGo.\n{line}\nWait.") == "NS{under_speech}"
+    expect kinds("MARA\n(low)\n{line}\nWait.") == "ND{under_direction}"
+  }
 }
 
 test "a label over a heading in lower case is action" {

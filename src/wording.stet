@@ -134,6 +134,11 @@ pub fn has_name_shape(text: Str) -> Bool {
   (last != '.' or is_abbreviation(last_word)) and unicode.display_width(name) <= Kind.speaker.width
 }
 
+// Whether the line reads as a name even if nobody of that name has spoken, and never as a heading.
+pub fn is_sure_name(text: Str) -> Bool {
+  has_name_shape(text) and is_in_capitals(bare_name(text)) and after_opener(text) is none
+}
+
 // Whether the text ends in a stop and its closing marks, as „RAUS!“ does.
 fn ends_in_closed_sentence(text: Str) -> Bool {
   (sentence, closers) = split_closers(text, may_close)
