@@ -4,6 +4,7 @@ import ./editor {
 }
 import ./printing
 import ./recognize
+import ./scenes
 
 // Script C, with these as its speakers' lines.
 fn script_with(first: Str, second: Str, voice: Str, last: Str) -> Text {
@@ -161,6 +162,38 @@ test "a name that has no speech yet is renamed while it's shown as a speaker" {
   expect editor.frame.text().contains("Speaker")
   editor.press(ctrl_shift(left) + ctrl("r"))
   expect editor.app.prompt is none
+}
+
+// Script R, with these as its speakers' lines.
+fn script_r(mara: Str, jon: Str) -> Text {
+  "INT. BAR - NIGHT /  / {mara} / Hello. /  / {jon} / Hi. /  / {mara} / You are late. /  / "
+    + "EXT. PIER - DAWN /  / {mara} / Come home."
+}
+
+fn find(text: Str) -> Text { "{ctrl("f")}{text}\r" }
+
+test "a renamed character keeps her other speeches when her first is cut" {
+  var editor = after(script_r("MARA", "JON"), find("MARA") + rename_to("Anna"))
+  expect editor.bottom_row() == "Renamed 3 lines."
+  renamed = editor.file()
+  editor.press(home + ctrl_shift(right).repeat(2) + ctrl("x"))
+  expect scenes.report(editor.app.layout.elements)
+    == "1. INT. BAR - NIGHT\n   JON, ANNA\n2. EXT. PIER - DAWN\n   ANNA\n"
+  expect renamed == script_r("[speaker] Anna", "JON")
+  editor.press(ctrl("z").repeat(2))
+  expect editor.file() == script_r("MARA", "JON")
+}
+
+test "a name in capitals needs no choice" {
+  name = each("ANNA", "McCOY")
+  editor = after(script_r("MARA", "JON"), find("MARA") + rename_to(name))
+  expect editor.file() == script_r(name, "JON")
+}
+
+test "a name in small letters gets a choice even if it's known, and only where it's written" {
+  editor = after(script_r("MARA", "JON"), find("JON") + rename_to("Mara"))
+  expect editor.bottom_row() == "Renamed 1 line."
+  expect editor.file() == script_r("MARA", "[speaker] Mara")
 }
 
 test "a large count has no commas" {
