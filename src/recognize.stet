@@ -56,6 +56,12 @@ pub fn keep_kinds(edit lines: List<Line>, kinds: [Kind], typing: Size? = none) {
   }
 }
 
+// The line is a speaker's even in a script that has nothing else but its speech.
+pub spec fn is_speaker_by_itself(line: Line) -> Bool {
+  speech = Line { text: "Go.", chosen: :speech }
+  (line.chosen else guess([line, speech], 0, none, Set(), none)) is :speaker
+}
+
 // `above` is the type of the line directly above, unless that's blank. `cast` has the names that
 // have spoken so far.
 fn guess(lines: [Line], index: Size, above: Kind?, cast: Set<Text>, typing: Size?) -> Kind {

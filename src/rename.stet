@@ -45,6 +45,10 @@ pub fn rename_character(lines: [Line], typing: Size?, character: Str, name: Str)
     }
   }
 
+  claim every index, line in result.lines {
+    if line.text != lines[index].text { recognize.is_speaker_by_itself(line) }
+  }
+
   claim result.count
     == range_list(0, lines.size).count(index => result.lines[index].text != lines[index].text)
 

@@ -97,6 +97,12 @@ fn check_rename(parts: [Text], typing: Size?, character: Str, name: Str) {
   })
 
   expect casts(renamed.lines, typing) == expected_casts
+
+  // A new name doesn't rely on anything above it.
+  for index, line in renamed.lines {
+    if line.text == lines[index].text { continue }
+    expect recognize.elements([line, Line { text: "Go." }])[0].kind is :speaker
+  }
 }
 
 // The model takes quadratic time.
