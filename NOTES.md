@@ -1,8 +1,7 @@
 # Notes
 
 ## Open questions
-- What if a new name wouldn't be recognized as a speaker's, as `Anna` wouldn't, or would make a speaker of a line of action? I took it that a rename changes no line's type. So such a line gets its old type as a choice, as after moving a scene, and is saved as `[speaker] Anna`.
-- Is a name that's still being typed, with no speech yet, a speaker's line for Ctrl-R? I went by the screen, which shows it as one. So it's renamed with the rest.
+None.
 
 ## Rules that must always hold
 1. No page ends on a scene heading or a speaker's name.
@@ -17,6 +16,7 @@
 10. One undo puts back exactly what I had, choices included.
 11. A rename changes no words but that character's name on speakers' lines.
 12. One undo takes back the whole rename, and one redo makes it again.
+13. A name that Tab or a rename writes is never read as a heading, and never needs that character's earlier speeches to be a speaker's.
 
 ## Other rules
 Types
@@ -73,7 +73,8 @@ Renaming
 - A blank line isn't a speaker's line, whatever its choice. Where Ctrl-R only shows a message, the selection stays.
 - The prompt cuts the old name short if the row has no room for it.
 - A renamed line keeps the spaces around its name, and everything from its first `(` on. If it begins with `(`, all of it is the name, as in the scene list.
-- After a rename, working from the top, a line of text that would be recognized differently gets its old type as a choice. No other line gets one. A line that only gets a choice isn't counted as reworded.
+- A name that's still being typed, with no speech yet, is renamed with the rest while the screen shows it as a speaker.
+- Every line that's reworded to a name that isn't in capitals gets speaker as its choice. Then, working from the top, a line of text that would be recognized differently gets its old type as a choice. No other line gets one. A line that only gets a choice isn't counted as reworded.
 - The caret goes to the end of its line even if no line was reworded. It stays put if the rename is canceled or refused.
 - Nothing is suggested after a rename, or after undoing or redoing one.
 

@@ -49,7 +49,7 @@ When you move a scene, a line that would be recognized differently in the new or
 ## Renaming a character
 Put the caret on one of the character's speaker lines, press Ctrl-R, type the new name and press Enter. It goes on all of them, whatever their case, and each keeps its extensions, such as `(V.O.)`. The name is saved as you typed it, and can't have a parenthesis in it. If another character has it already, the two become one. Mentions in action, speech, directions and headings keep their wording. One undo takes it all back.
 
-As with a move, a line that would be recognized differently gets its old type as a choice. So if you rename MARA to `Anna`, which isn't in capitals, her first line is saved as `[speaker] Anna`.
+If you rename MARA to `Anna`, which isn't in capitals, each line that's reworded is saved as `[speaker] Anna`, so it stays hers whatever you cut. `McCOY` counts as capitals. As with a move, any other line that would be recognized differently gets its old type as a choice.
 
 ## Where the guesses stop
 Names, headings and the ends of sentences are guessed from wording. If a line gets the wrong type, choose it by hand.
@@ -104,6 +104,7 @@ These are only tested: that a cut, copy, paste, removal or move is carried out w
 **Renaming**
 - A rename rewrites each speaker's line of that character, and leaves every other line's words as they were. No line is added or lost, or loses its choice. The speakers' lines are those that the screen shows as such, including a name that's still being typed.
 - Each line of text keeps the type that it had on the screen. That's checked on every rename, and one that failed the check would be dropped.
+- Each reworded line is chosen as a speaker's, or would be guessed to be one in a script with nothing else but its speech (`rename.rename_character`). So it's no heading, and relies on no earlier speech.
 - If a rename changed anything, one undo straight after it puts back the lines, their choices and the caret.
 - One redo straight after any undo puts back what that undid (`Document.redo`).
 - A rewritten line still ends with its extensions, if it had a name before them (`wording.with_name`). A line that begins with `(` is replaced whole.

@@ -116,7 +116,8 @@ test "a move, a cut and a paste are each saved by themselves" with scenarios {
 
 test "a rename is saved by itself, and so are its undo and redo" with scenarios {
   scenarios.run(main, autostart: false, () => {
-    (before, renamed) = ("MARA\nGo.\nmara (O.S.)\nNo.\n", "[speaker] Al\nGo.\nAl (O.S.)\nNo.\n")
+    before = "MARA\nGo.\nmara (O.S.)\nNo.\n"
+    renamed = "[speaker] Al\nGo.\n[speaker] Al (O.S.)\nNo.\n"
     write_file("play.txt", before)
     editor = open_editor()
     for (keys, saved) in [("\x1b[A{ctrl_r}Al\r", renamed), (ctrl_z, before), (ctrl_y, renamed)] {

@@ -1,6 +1,6 @@
 // Changes a character's name on speakers' lines, and no other words.
 import ./recognize
-import ./script { Element, Line }
+import ./script { Element, Kind, Line }
 import ./wording
 
 // `count` is how many of the lines were reworded.
@@ -56,17 +56,23 @@ pub fn rename_character(lines: [Line], typing: Size?, character: Str, name: Str)
   var renamed = List<Line>(), count = 0
   for index, line in lines {
     invariant renamed.size == index and every done in 0..index {
-      renamed[done].chosen == lines[done].chosen
+      (if lines[done].chosen is not none { renamed[done].chosen == lines[done].chosen })
         and is_reworded(elements[done], character, name, renamed[done].text)
+        and if renamed[done].text != lines[done].text {
+          recognize.is_speaker_by_itself(renamed[done])
+        }
     }
+
+    invariant count == range_list(0, index).count(done => renamed[done].text != lines[done].text)
 
     is_theirs = character_of(elements[index]) == character
     text = if is_theirs { wording.with_name(line.text, name) } else { copy line.text }
     if text != line.text { count += 1 }
-    renamed.push(Line { text, chosen: line.chosen })
+    needs_choice = text != line.text and not wording.is_sure_name(text)
+    renamed.push(Line { text, chosen: if needs_choice { Kind.speaker } else { line.chosen } })
   }
 
-  // The new name may not look like one, or may be all that some line of action or speech says.
+  // The new name may be all that some line of action or speech says.
   recognize.keep_kinds(edit renamed, elements.map(element => element.kind), typing)
   Renamed { lines: renamed, count }
 }

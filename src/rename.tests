@@ -32,9 +32,11 @@ test "a line of another type keeps its wording, even if that's just the name" {
   expect renamed_file("MARA / {others}", "MARA", "ANNA") == ("ANNA / {others}", 1)
 }
 
-test "a name that isn't in capitals gets a choice only where it isn't known yet" {
+test "a name that isn't in capitals gets a choice on each line that's reworded" {
   expect renamed_file("MARA / Go. / MARA / Now.", "MARA", "Anna")
-    == ("[speaker] Anna / Go. / Anna / Now.", 2)
+    == ("[speaker] Anna / Go. / [speaker] Anna / Now.", 2)
+  expect renamed_file("MARA / Go. / Mara / Now.", "MARA", "Mara")
+    == ("[speaker] Mara / Go. / Mara / Now.", 1)
 }
 
 test "a name that doesn't look like one is still a speaker's" {
@@ -64,7 +66,8 @@ fn model(parts: [Text], typing: Size?, character: Str, name: Str) -> Renamed {
   for index, line in parts {
     [start, was, end] = line.split('|').list() else panic("a line has three parts")
     if before[index].kind is :speaker and was.upper_ascii() == character and was != name {
-      reworded[index] = "{start}{name}{end}"
+      needs_tag = name != name.upper_ascii() and not start.starts_with("[speaker] ")
+      reworded[index] = "{if needs_tag { "[speaker] " } else { "" }}{start}{name}{end}"
       count += 1
     }
   }
