@@ -227,6 +227,38 @@ test "my work is kept if someone replaces the script after it was saved" with sc
   })
 }
 
+fn set_mode(path: Path, mode: Int) {
+  scenarios.main_host().edit_disk(disk => with Fs, Disk, FileInfo, FileControl = edit disk {
+    file_details.chmod(path, mode) catch e { panic("{e}") }
+  })
+}
+
+fn mode_of(path: Path) -> Int? {
+  var mode: Int? = none
+  scenarios.main_host().edit_disk(disk => with Fs, Disk, FileInfo, FileControl = edit disk {
+    mode = (file_details.metadata(path, follow: true) catch e { panic("{e}") })?.mode
+  })
+
+  mode
+}
+
+test "a private script's copy is private, and its exports are like any new file" with scenarios {
+  scenarios.run(main, autostart: false, () => {
+    write_file("play.txt", "Rain\n")
+    set_mode("play.txt", 0o600)
+    editor = open_editor()
+    press(editor, " falls", "unsaved")
+    write_file("play.txt", "Theirs.\n")
+    press(editor, ctrl_s, "is now play.copy-1.txt")
+    expect read_file("play.copy-1.txt") == "Rain falls\n" and mode_of("play.copy-1.txt") == 0o600
+
+    press(editor, " hard{ctrl_e}", "Wrote")
+    expect quit(editor) == 1 and read_file("play.copy-1.txt") == "Rain falls hard\n"
+    expect mode_of("play.copy-1.txt") == 0o600 and mode_of("play.pages.txt") == 0o644
+    expect read_file("play.txt") == "Theirs.\n"
+  })
+}
+
 test "a save that fails is shown, and tried again" with scenarios {
   scenarios.run(main, autostart: false, () => {
     editor = open_editor()
