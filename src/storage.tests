@@ -99,6 +99,20 @@ test "whatever happens, a save has all of my work and overwrites none of theirs"
 
 type Mishap = replaced | emptied | removed | full_disk | typing
 
+// `free_bytes` is the room that the disk has when it isn't full.
+fn suffer(mishaps: [Mishap], store: Store, edit document: Document, free_bytes: Int) {
+  for mishap in mishaps.first_items(4) {
+    Fs.free_bytes = free_bytes
+    match mishap {
+      :replaced => io.save("./{store.name}", "Theirs\n")
+      :emptied => io.save("./{store.name}", "")
+      :removed => io.remove("./{store.name}")
+      :full_disk => Fs.free_bytes = 0
+      :typing => document.insert("!")
+    }
+  }
+}
+
 test "once I've typed, a save leaves my work in a file, or else says that it's unsaved" (
   rounds: List<List<Mishap>>,
 ) {
@@ -107,23 +121,58 @@ test "once I've typed, a save leaves my work in a file, or else says that it's u
   store.save(document)
   free_bytes = Fs.free_bytes
   for mishaps in rounds.first_items(5) {
-    for mishap in mishaps.first_items(4) {
-      Fs.free_bytes = free_bytes
-      match mishap {
-        :replaced => io.save("./{store.name}", "Theirs\n")
-        :emptied => io.save("./{store.name}", "")
-        :removed => io.remove("./{store.name}")
-        :full_disk => Fs.free_bytes = 0
-        :typing => document.insert("!")
-      }
-    }
-
+    suffer(mishaps, store, edit document, free_bytes)
     store.save(document) catch io.Error { reason: :full, .. } {}
     is_in_file =
       io.exists("./{store.name}") and on_disk(store.name) == script_file.encode(document.lines)
     expect store.is_saved(document) == is_in_file
     expect is_in_file or Fs.free_bytes == 0
   }
+}
+
+// Opens a script that nobody else can read, and goes on to type "Secret" in it.
+fn opened_in_private() -> (Store, Document) {
+  io.save_private("play.txt", "Rain\n")
+  var (store, document) = opened()
+  document.insert("Secret")
+  (store, document)
+}
+
+// This looks at every file, including any that a save left unfinished.
+fn expect_secret_kept() {
+  for name in io.list_names(".") {
+    if io.read("./{name}").contains("Secret") {
+      expect file_details.metadata("./{name}", follow: true)?.mode == 0o600
+    }
+  }
+}
+
+test "whatever happens to a copy, my work is only in files that are mine alone" (
+  rounds: List<List<Mishap>>,
+) {
+  var (store, document) = opened_in_private()
+  store.save_copy(document)
+  free_bytes = Fs.free_bytes
+  for mishaps in rounds.first_items(5) {
+    suffer(mishaps, store, edit document, free_bytes)
+    store.save(document) catch io.Error { reason: :full, .. } {}
+    expect_secret_kept()
+  }
+}
+
+test "a copy is mine alone at every step of making it and of saving it again" {
+  var (store, document) = opened_in_private()
+  io.save("play.txt", "Theirs\n")
+  cut_at = each(0..=2 * disk_changes)
+  Disk.power_loss_after = cut_at
+  for _ in 0..2 {
+    document.insert("!")
+    store.save(document) catch _ {}
+  }
+
+  Disk.restart(each(0..4))
+  expect_secret_kept()
+  if cut_at == 2 * disk_changes { expect on_disk("play.copy-1.txt") == "RainSecret!!\n" }
 }
 
 type Links = script_to_export | export_to_script | both_to_a_third | through_a_third
