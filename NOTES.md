@@ -1,7 +1,7 @@
 # Notes
 
 ## Open questions
-None.
+- Should a private script that's removed while it's open come back private? The next save writes it again with the permissions of any new file, so one that had mode 600 may get 644. I made only copies private, since only they were asked for.
 
 ## Rules that must always hold
 1. No page ends on a scene heading or a speaker's name.
@@ -17,6 +17,7 @@ None.
 11. A rename changes no words but that character's name on speakers' lines.
 12. One undo takes back the whole rename, and one redo makes it again.
 13. A name that Tab or a rename writes is never read as a heading, and never needs that character's earlier speeches to be a speaker's.
+14. Nobody can read a copy who couldn't read the script.
 
 ## Other rules
 Types
@@ -81,6 +82,7 @@ Renaming
 Files
 - Changes are saved within two seconds, and on any exit. A save writes UTF-8 with LF line ends, and a file that isn't UTF-8 is refused.
 - If someone else has changed the file, this editor's version goes to `NAME.copy-N.txt` in the working folder from then on. The same happens if the last save fails, and if even that fails, the script is printed. In those cases the exit code is 1.
+- Each write of a copy gives it mode 600, even if it was removed or its mode was changed since.
 - Once I've edited the script, Ctrl-S and any exit check that the file still has my version, even if it was saved earlier. So if someone else has gone on from my version, I still get a copy. A file that's been removed is written again.
 - A script that's a link from the working folder to somewhere outside it is refused. Open it by its real path.
 - An export replaces any file of its name without asking, even the export of another script with the same stem. It's refused if a link makes that name the script itself.

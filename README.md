@@ -41,6 +41,8 @@ Try typing this. A blank line ends a speech.
 
 The script's file is plain text, as you typed it. A line whose type you chose begins with a tag such as `[speech] `, and has a dot beside it on the screen. NOTES.md has the finer rules.
 
+If something else changes the file while you edit it, your version goes to a copy, such as `play.copy-1.txt`. A copy is yours alone (mode 600) from the moment it's created, whatever the script's permissions, on any disk that keeps permissions. Exports get those of any new file, or keep those of the file that they replace.
+
 ## Rewriting
 Typing, Enter or a paste replaces the selection, and Backspace or Delete removes it. The clipboard is the editor's own, and lasts until you quit. A line whose text was all selected brings its chosen type along, while part of a line is plain text. An edit that would leave text with two different choices in one line is refused.
 
@@ -129,8 +131,9 @@ Comparing spellings of a name, the order of the speakers, and the report's text 
 - Every change to the lines, including an undo or a redo, raises the revision by which the editor knows that there's something to save.
 - A revision is marked as saved only after a write has succeeded, and a save that fails leaves it unsaved. Once the script has been edited, every save that succeeds has written the file or read it again. When the editor closes, the script is saved, in its file or a copy, or else printed.
 - Only a save, a conflict's copy and an export write files. A copy never replaces a file.
+- A copy is created, and saved again, only by the library's calls for private files.
 
-What a save puts in the file, noticing somebody else's change, saving within two seconds, and keeping an export off the script are only tested. Those tests include a power cut or a disk error at each step of a save, a full disk, and two editors on one file. Two of these editors take turns by a lock. Another program doesn't take it, so a change that it makes in the instant between a save's last check and its rename would be lost. The file isn't watched, so if someone replaces it after your last save, that's noticed only at your next edit, Ctrl-S or exit.
+What a save puts in the file, the mode that a copy ends up with, noticing somebody else's change, saving within two seconds, and keeping an export off the script are only tested. Those tests include a power cut or a disk error at each step of a save, a full disk, and two editors on one file. Two of these editors take turns by a lock. Another program doesn't take it, so a change that it makes in the instant between a save's last check and its rename would be lost. The file isn't watched, so if someone replaces it after your last save, that's noticed only at your next edit, Ctrl-S or exit.
 
 ## What else is only tested
 The rest of guessing a line's type, suggestions, what each key does, and keeping text within the margins.

@@ -46,7 +46,8 @@ pub fn Store.is_saved(self, document: Document) -> Bool { document.revision == @
 // Sees that the script is in the file, if it's been edited at all. If the file has been changed by
 // someone else, the script goes to a copy from then on.
 pub fn Store.save(edit self, document: Document) {
-  claim never uses files except [files.read, io.update, Store.save_copy]
+  claim never uses files except [files.read, io.update, io.update_private, Store.save_copy]
+  claim if old @is_copy { io.update never called }
   claim @is_saved(document) == succeeds
   claim if fails {
     @saved_revision == old @saved_revision or @saved_revision is none
@@ -54,12 +55,12 @@ pub fn Store.save(edit self, document: Document) {
 
   claim if succeeds and not (old self).is_saved(document) {
     @contents.value == script_file.encode(document.lines)
-      and (io.update returned _ or Store.save_copy returned _)
+      and (Store.update_file returned _ or Store.save_copy returned _)
   }
 
   // Once the script has been edited, no save relies on what the file held some time ago.
   claim if succeeds and document.revision > 0 {
-    io.update returned _ or Store.save_copy returned _ or io.read returned _
+    Store.update_file returned _ or Store.save_copy returned _ or io.read returned _
   }
 
   if @is_saved(document) {
@@ -68,20 +69,32 @@ pub fn Store.save(edit self, document: Document) {
   }
 
   text = Frozen.of(script_file.encode(document.lines))
-  io.update(@path, wait: lock_wait, found => {
-    if found is some(bytes) and bytes != @contents.value.bytes {
-      attempt = @attempt else fail ChangedElsewhere {}
-      if bytes != attempt.value.bytes { fail ChangedElsewhere {} }
-      @contents = attempt
-    }
+  @update_file(text) catch ChangedElsewhere(_) { return @save_copy(document) }
+  (@contents, @attempt, @saved_revision) = (text, none, document.revision)
+}
 
-    @attempt = text
-    copy text.value.bytes
-  }) catch ChangedElsewhere(_) {
-    return @save_copy(document)
+// A plain update would keep a copy private too, but not one that it had to create again.
+fn Store.update_file(edit self, text: Frozen<Text>) {
+  claim if succeeds { io.update returned _ or io.update_private returned _ }
+
+  path = copy @path
+  if @is_copy {
+    io.update_private(path, wait: lock_wait, found => @attempt_to_replace(found, text))
+  } else {
+    io.update(path, wait: lock_wait, found => @attempt_to_replace(found, text))
+  }
+}
+
+// Returns the bytes to write in place of those that were found, unless those are somebody else's.
+fn Store.attempt_to_replace(edit self, found: [u8]?, text: Frozen<Text>) -> List<u8> {
+  if found is some(bytes) and bytes != @contents.value.bytes {
+    attempt = @attempt else fail ChangedElsewhere {}
+    if bytes != attempt.value.bytes { fail ChangedElsewhere {} }
+    @contents = attempt
   }
 
-  (@contents, @attempt, @saved_revision) = (text, none, document.revision)
+  @attempt = text
+  copy text.value.bytes
 }
 
 // A file that can't be read doesn't count. The save that follows reports why.
@@ -92,14 +105,14 @@ fn Store.is_file_unchanged(self) -> Bool {
   found == @contents.value.bytes
 }
 
-// Saves the script under a new name in the working folder.
+// Saves the script under a new name in the working folder, where only its owner can read it.
 pub fn Store.save_copy(edit self, document: Document) {
-  claim never uses files except [io.save_new]
-  claim before io.save_new(_, bytes) { bytes == script_file.encode(document.lines).bytes }
+  claim never uses files except [io.save_new_private]
+  claim before io.save_new_private(_, bytes) { bytes == script_file.encode(document.lines).bytes }
   claim if fails {
     identical(self, old self)
   } else {
-    io.save_new returned _ and @is_copy and @is_saved(document)
+    io.save_new_private returned _ and @is_copy and @is_saved(document)
   }
 
   text = script_file.encode(document.lines)
@@ -107,7 +120,7 @@ pub fn Store.save_copy(edit self, document: Document) {
   loop {
     number += 1
     name = "{@stem}.copy-{number}.txt"
-    io.save_new("./{name}", text, wait: lock_wait) catch io.Error { reason: :exists, .. } {
+    io.save_new_private("./{name}", text, wait: lock_wait) catch io.Error { reason: :exists, .. } {
       continue
     }
 
