@@ -53,3 +53,11 @@ test "a shout, a name in small letters or a name with nothing under it is still 
   expect editor.kinds() == "heading speaker speech speaker {kinds}"
   expect editor.report() == "1. INT. BAR - DAY\n   JON, MARA\n"
 }
+
+test "an accepted name that opens as a heading does is marked as a speaker" {
+  name = each("INT. VOICE", "EXT. SPEAKER")
+  editor = typed("INT. BAR - DAY / \x1b3{name} / Run. / MARA / Why? / \t / Because.")
+  expect editor.report() == "1. INT. BAR - DAY\n   {name}, MARA\n"
+  expect editor.file().ends_with("Why? / [speaker] {name} / Because.")
+  expect editor.kinds() == "heading speaker speech speaker speech speaker speech"
+}
