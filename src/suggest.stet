@@ -1,5 +1,6 @@
 // Suggests the next speaker, and completes names and locations that the script already has.
 import unicode
+import ./recognize
 import ./script { Element, Kind, Line, Position }
 import ./wording
 
@@ -11,6 +12,7 @@ pub data Suggestion { kind: Kind, line: Text, added: Size }
 pub fn Suggestion.applied_to(self, current: Line) -> Line {
   claim result.text == @line
   claim if current.chosen is not none { result.chosen == current.chosen }
+  claim if @kind is :speaker and current.chosen is none { recognize.is_speaker_by_itself(result) }
 
   needs_choice =
     @kind is :speaker and not (wording.has_name_shape(@line) and wording.is_in_capitals(@line))

@@ -1,4 +1,3 @@
-import ./recognize
 import ./samples
 
 const earlier = "INT. BAR - DAY\nAL\nHi.\nMARA\nHi.\nJON (V.O.)\nHi.\nEXT. BACK LANE - NIGHT\n"
@@ -52,4 +51,24 @@ test "what's further on in the script is known too, but nothing is offered in th
   elements = recognize.elements(lines)
   expect at(elements, lines[0], Position { line: 0, offset: 7 }).size == 2
   expect at(elements, lines[0], Position { line: 0, offset: 6 }).is_empty()
+}
+
+const name_parts: List<Text> = [
+  "INT", "ext", "I/E", "Int./Ext", ".", " ", "VOICE", "McCoy", "007", "ß", "美", "!", "(", ")",
+]
+
+test "any accepted name is a speaker's without its earlier speech, and is marked only if need be" (
+  choices: List<u8>,
+) {
+  name = choices.first_items(5).map(choice => copy name_parts[choice % name_parts.size]).join("")
+  (blank, speech) = (Line { text: "" }, Line { text: "Go." })
+  lines = [Line { text: name, chosen: :speaker }, speech, blank]
+  suggestions = at(recognize.elements(lines, 2), blank, Position { line: 2, offset: 0 })
+  expect suggestions.is_empty() == name.is_blank()
+  for suggestion in suggestions {
+    accepted = suggestion.applied_to(blank)
+    expect recognize.elements([accepted, speech])[0].kind is :speaker
+    unmarked = recognize.elements([Line { text: accepted.text }, speech])[0]
+    expect (accepted.chosen is none) == (unmarked.kind is :speaker)
+  }
 }
