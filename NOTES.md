@@ -45,7 +45,7 @@ Pages
 Suggestions and scenes
 - The likeliest speakers are the others in this scene's conversation, latest first, then known speakers whom its action names, then the rest. Whoever spoke last comes at the end, or after some action, before those who aren't in the scene.
 - A location is what's between a heading's opener and its last dash. The latest is offered first. A heading with no opener gets no completions.
-- Suggestions appear only while typing at the end of a line, and only Tab accepts one. That writes the whole line in capitals, so `McC` becomes `MCCLANE`. An accepted name that wouldn't be recognized is marked as a speaker.
+- Suggestions appear only while typing at the end of a line, and only Tab accepts one. That writes the whole line in capitals, so `McC` becomes `MCCLANE`. An accepted name that wouldn't be recognized, or would be read as a heading, is marked as a speaker.
 - The scene list ignores case and extensions. A name with only a direction doesn't speak. Speech before the first heading is listed under "Before the first scene".
 - While the scene list is open, the keys that save, export and quit work, Shift-Up and Shift-Down move a scene, and the others that edit do nothing.
 - Moving a scene swaps it with its neighbor, from its heading up to the next, blank lines included. The caret goes to the start of its heading. Whatever precedes the first heading stays first.

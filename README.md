@@ -79,8 +79,9 @@ These stop at a list of pages and their rows. Where a row wraps, which lines get
 
 **Names**
 - Directly under a direction, a line is guessed to be a speaker's exactly when its name is in capitals and it would be one under speech (`recognize.guess`).
+- A name that Tab puts on a line with no choice is marked as a speaker's, or would be guessed to be one in a script with nothing else but its speech (`Suggestion.applied_to`).
 
-What counts as capitals, a name or a heading, and giving each guess the type of the line above, are only tested.
+These are only tested: what counts as capitals, a name or a heading, giving each guess the type of the line above, and that an accepted name gets no needless mark.
 
 **Chosen types**
 - Choosing a type sets it on the caret's line, and keeps that line's text. That's proved for Alt-0 to Alt-5, and only tested for Ctrl-T.
@@ -106,7 +107,7 @@ These are only tested: that a cut, copy, paste, removal or move is carried out w
 **Renaming**
 - A rename rewrites each speaker's line of that character, and leaves every other line's words as they were. No line is added or lost, or loses its choice. The speakers' lines are those that the screen shows as such, including a name that's still being typed.
 - Each line of text keeps the type that it had on the screen. That's checked on every rename, and one that failed the check would be dropped.
-- Each reworded line is chosen as a speaker's, or would be guessed to be one in a script with nothing else but its speech (`rename.rename_character`). So it's no heading, and relies on no earlier speech.
+- Each reworded line is chosen as a speaker's, or would be guessed to be one in a script with nothing else but its speech (`rename.rename_character`).
 - If a rename changed anything, one undo straight after it puts back the lines, their choices and the caret.
 - One redo straight after any undo puts back what that undid (`Document.redo`).
 - A rewritten line still ends with its extensions, if it had a name before them (`wording.with_name`). A line that begins with `(` is replaced whole.

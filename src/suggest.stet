@@ -8,14 +8,13 @@ import ./wording
 // bytes, and the rest is what's there now, in its standard form.
 pub data Suggestion { kind: Kind, line: Text, added: Size }
 
-// Returns the line once this is accepted. A name that doesn't look like one is marked as a speaker.
+// Returns the line once this is accepted. A name that could be misread is marked as a speaker.
 pub fn Suggestion.applied_to(self, current: Line) -> Line {
   claim result.text == @line
   claim if current.chosen is not none { result.chosen == current.chosen }
   claim if @kind is :speaker and current.chosen is none { recognize.is_speaker_by_itself(result) }
 
-  needs_choice =
-    @kind is :speaker and not (wording.has_name_shape(@line) and wording.is_in_capitals(@line))
+  needs_choice = @kind is :speaker and not wording.is_sure_name(@line)
   Line { text: @line, chosen: current.chosen else (if needs_choice { Kind.speaker } else { none }) }
 }
 
