@@ -322,6 +322,25 @@ test "Ctrl-E writes the pages and the scene list, and --print gives the same" wi
   })
 }
 
+test "joined scripts that each began with a byte order mark keep their scenes" with scenarios {
+  scenarios.run(main, autostart: false, () => {
+    joined = "\u{feff}INT. A - DAY\nMARA\nHi.\n\n\u{feff}INT. B - DAY\nJON\nYo.\n\n"
+      + "\u{feff}[heading] Later\nTOM\nGo.\n"
+    write_file("play.txt", joined)
+    expect run_command("play.txt --print scenes").stdout
+      == "1. INT. A - DAY\n   MARA\n2. INT. B - DAY\n   JON\n3. LATER\n   TOM\n"
+    pages = run_command("play.txt --print pages").stdout
+    expect pages.contains("\nLATER\n") and not pages.contains("\u{feff}")
+    expect quit(open_editor()) == 0 and read_file("play.txt") == joined
+
+    // The marks that were dropped aren't taken for somebody else's change.
+    editor = open_editor()
+    press(editor, "..", "Go...")
+    expect quit(editor) == 0
+    expect read_file("play.txt") == joined.replace("\u{feff}", "").replace("Go.", "Go...")
+  })
+}
+
 fn link_script_to(target: Path) {
   scenarios.main_host().edit_disk(disk => with Fs, Disk, FileInfo, FileControl = edit disk {
     file_details.make_symlink(target, "play.txt") catch e { panic("{e}") }
