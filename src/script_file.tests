@@ -18,3 +18,42 @@ test "a script reads back the same" (paragraphs: List<(Text, Kind?)>) {
     .map(piece => Line { text: piece, chosen }))
   expect decode(encode(lines)) == lines
 }
+
+const fragments: List<Text> = [
+  "INT. A",
+  "[heading] ",
+  "[auto] ",
+  " ",
+  "\n",
+  "\r",
+  "\r\n",
+  byte_order_mark,
+]
+
+const line_ends: List<Text> = ["\n", "\r\n", "\r"]
+
+test "joined scripts read the same whether or not each began with a byte order mark" (
+  scripts: List<(Bool, List<u8>, u8)>,
+) {
+  var plain = "", marked = ""
+  for (has_mark, choices, end) in scripts {
+    var text = choices.map(choice => copy fragments[choice % fragments.size]).join("")
+    if not text.is_empty() { text.add(line_ends[end % line_ends.size]) }
+    plain.add(text)
+    marked.add(if has_mark { byte_order_mark + text } else { text })
+  }
+
+  expect decode(marked) == decode(plain)
+}
+
+test "an empty script's byte order mark adds nothing, wherever it's joined" {
+  (before, after) = (each("", "One\n", "One\r"), each("", "Two", "\nTwo"))
+  expect decode(before + byte_order_mark.repeat(2) + after) == decode(before + after)
+}
+
+test "a byte order mark is kept anywhere but at the very start of a line" {
+  for start in [" ", "x", "[auto] ", "[speech] "] {
+    file = "One\n{start}\u{feff}x\u{feff}\n"
+    expect encode(decode(file)) == file
+  }
+}
