@@ -18,6 +18,7 @@
 12. One undo takes back the whole rename, and one redo makes it again.
 13. A name that Tab or a rename writes is never read as a heading, and never needs that character's earlier speeches to be a speaker's.
 14. Nobody can read a copy who couldn't read the script.
+15. Scripts that are joined at a line's end give the same pages and scenes whether or not each began with a byte order mark.
 
 ## Other rules
 Types
@@ -81,6 +82,7 @@ Renaming
 
 Files
 - Changes are saved within two seconds, and on any exit. A save writes UTF-8 with LF line ends, and a file that isn't UTF-8 is refused.
+- When a script is read, a byte order mark at the very start of any line is dropped, even before a tag. So are several in a row, which an empty script leaves when it's joined. One anywhere else is text. Opening or printing alone never rewrites the file.
 - If someone else has changed the file, this editor's version goes to `NAME.copy-N.txt` in the working folder from then on. The same happens if the last save fails, and if even that fails, the script is printed. In those cases the exit code is 1.
 - Each write of a copy gives it mode 600, even if it was removed or its mode was changed since.
 - Once I've edited the script, Ctrl-S and any exit check that the file still has my version, even if it was saved earlier. So if someone else has gone on from my version, I still get a copy. A file that's been removed is written again.

@@ -92,7 +92,7 @@ These are only tested: what counts as capitals, a name or a heading, giving each
 
 For typing, pasting and deleting, the proof about the caret's line covers the whole command. The proof about the other lines covers just the edit itself (`Document.insert`, `Document.paste` and `Document.delete`), and that the command does nothing more is only tested.
 
-Reading back a whole file, several undos or redos in a row, and undoing a typed word are only tested.
+Reading back a whole file, dropping its byte order marks, several undos or redos in a row, and undoing a typed word are only tested.
 
 **Rewriting**
 - A cut, paste, removal or replacement leaves all the text outside the selection as it was, with any type that was chosen for it. Text with no choice can gain one, when it's joined to text that has one.

@@ -22,9 +22,21 @@ pub fn encode(lines: [Line]) -> Text {
 }
 
 pub fn decode(text: Str) -> List<Line> {
-  var pieces = script.split_lines(text.trim_prefix(byte_order_mark))
+  var pieces = script.split_lines(without_leading_marks(text))
   if pieces.last() == "" { _ = pieces.pop() }
   pieces.map(piece => decode_line(piece))
+}
+
+// Joining files can put a byte order mark at the start of any line, or several if a file was empty.
+fn without_leading_marks(text: Str) -> Text {
+  var kept = ""
+  for piece in text.split_text(byte_order_mark) {
+    is_at_line_start = kept.bytes.last() is none | some('\n' | '\r')
+    if not is_at_line_start { kept.add(byte_order_mark) }
+    kept.add(piece)
+  }
+
+  kept
 }
 
 fn encode_line(line: Line) -> Text {
