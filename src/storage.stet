@@ -47,7 +47,7 @@ pub fn Store.is_saved(self, document: Document) -> Bool { document.revision == @
 // someone else, the script goes to a copy from then on.
 pub fn Store.save(edit self, document: Document) {
   claim never uses files except [files.read, io.update, io.update_private, Store.save_copy]
-  claim if old @is_copy { io.update never called }
+  claim if old @is_copy { @is_copy and io.update never called }
   claim @is_saved(document) == succeeds
   claim if fails {
     @saved_revision == old @saved_revision or @saved_revision is none
