@@ -1,4 +1,5 @@
 # Reviews
+Nothing below is still open. The first review's items 1 and 7 are mended, as are the second's two bugs and its item 1. The owner accepts the rest as the program behaves.
 
 ## 2027-01-07, after "Rename a character"
 **No bug found.**
