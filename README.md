@@ -51,7 +51,7 @@ When you move a scene, a line that would be recognized differently in the new or
 ## Renaming a character
 Put the caret on one of the character's speaker lines, press Ctrl-R, type the new name and press Enter. It goes on all of them, whatever their case, and each keeps its extensions, such as `(V.O.)`. The name is saved as you typed it, and can't have a parenthesis in it. If another character has it already, the two become one. Mentions in action, speech, directions and headings keep their wording. One undo takes it all back.
 
-If you rename MARA to `Anna`, which isn't in capitals, each line that's reworded is saved as `[speaker] Anna`, so it stays hers whatever you cut. `McCOY` counts as capitals. As with a move, any other line that would be recognized differently gets its old type as a choice.
+If you rename MARA to `Anna`, which isn't in capitals, each line that's reworded is saved as `[speaker] Anna`, so it stays hers if you cut her earlier speeches. `McCOY` counts as capitals. As with a move, any other line that would be recognized differently gets its old type as a choice.
 
 ## Where the guesses stop
 Names, headings and the ends of sentences are guessed from wording. If a line gets the wrong type, choose it by hand.
