@@ -39,28 +39,36 @@ Try typing this. A blank line ends a speech.
 | Ctrl-G | Find it again |
 | Ctrl-R | On a speaker's line, rename that character in the whole script. Enter renames, and Esc cancels |
 
-The script's file is plain text, as you typed it. A line whose type you chose begins with a tag such as `[speech] `, and has a dot beside it on the screen. NOTES.md has the finer rules.
+The script's file is plain text, as you typed it. A line whose type you chose begins with a tag such as `[speech] `, and has a dot beside it on the screen. NOTES.md has the finer rules, including those for selecting, moving scenes and renaming.
 
-If something else changes the file while you edit it, your version goes to a copy, such as `play.copy-1.txt`. A copy is yours alone (mode 600) from the moment it's created, whatever the script's permissions, on any disk that keeps permissions. Exports get those of any new file, or keep those of the file that they replace.
+If something else changes the file while you edit it, your version goes to a copy in the working folder, such as `play.copy-1.txt`. A copy is yours alone (mode 600) from the moment it's created, on any disk that keeps permissions. Exports get the permissions of any new file, or keep those of the file that they replace.
 
-## Rewriting
-Typing, Enter or a paste replaces the selection, and Backspace or Delete removes it. The clipboard is the editor's own, and lasts until you quit. A line whose text was all selected brings its chosen type along, while part of a line is plain text. An edit that would leave text with two different choices in one line is refused.
+## How it guesses
+Headings, names and the ends of sentences are guessed from wording. If a line gets the wrong type, choose it by hand.
 
-When you move a scene, a line that would be recognized differently in the new order gets its old type as a choice. Each cut, paste, removal, replacement or move is one step for undo.
+**A heading** opens with INT, EXT, INT/EXT or I/E, in any case, and then a period or a space. Directly under a name, a direction or a label such as `COLD OPEN`, it also has to be in capitals or end in a dash and a time, as `int. bar - night` does. The label is then action.
+- The dash is `-`, `--`, `–` or `—`, with space on each side. The times are day, night, morning, afternoon, evening, dawn, dusk, later and continuous, in any case.
+- So `int. bar`, `int. bar - noon` and `int. bar - night.` are speech there, and the label becomes their speaker. A spoken `Ext. 204 - later` is taken for a heading.
+- A numbered heading with a line directly under it, such as `12 INT. BAR - DAY`, can be taken for a name.
 
-## Renaming a character
-Put the caret on one of the character's speaker lines, press Ctrl-R, type the new name and press Enter. It goes on all of them, whatever their case, and each keeps its extensions, such as `(V.O.)`. The name is saved as you typed it, and can't have a parenthesis in it. If another character has it already, the two become one. Mentions in action, speech, directions and headings keep their wording. One undo takes it all back.
+**A speaker** is a name of up to 38 columns with a line directly under it. The name is in capitals, unless it has spoken earlier. It may have extensions such as `(V.O.)`, and it doesn't end in a sentence's punctuation.
+- A line directly under a speaker's name is never guessed to be another. Directly under a direction, a name has to be in capitals, even if it has spoken.
+- A shout with no punctuation can be taken for a name. `GET OUT` is a speaker if there's a line directly under it, while `GET OUT!` isn't.
+- In a name or a heading, a word still counts as capitals if it begins with Mc, Mac, De, Di, Du, La or Le directly before a capital. A word is a run of letters and digits. So `McCLANE`, `DR. DeLUCA` and `LEE-McCOY` count, but `McClane`, `De LUCA` and `VanDYKE` don't.
 
-If you rename MARA to `Anna`, which isn't in capitals, each line that's reworded is saved as `[speaker] Anna`, so it stays hers if you cut her earlier speeches. `McCOY` counts as capitals. As with a move, any other line that would be recognized differently gets its old type as a choice.
+**A sentence** ends at `.`, `!`, `?`, `…` or a full-width stop, and any closing marks after it.
+- The period of an initial, a known title or `No. 5` doesn't end one, so a sentence that ends in `3-D.` or `Main St.` isn't seen to end. The known titles are Adm., Capt., Cmdr., Col., Cpl., Det., Dr., Gen., Gov., Insp., Jr., Lt., Maj., Mr., Mrs., Ms., Mt., Prof., Pvt., Rev., Sen., Sgt., Sr., St. and vs.
+- Before a word in lower case, nor does an ellipsis (spaced or not), a closing quote or a known short form. Those are approx., Ave., Blvd., dept., etc., Inc., Ltd. and Ph.D.
+- Both lists apply in any case. No other titles or short forms are known, so `Fr.` and `Mme.` end a sentence, and a page can break after them.
+- The German quotes `“`, `‘` and `«` close a quotation only between a sentence's stop and the next space or the line's end, with nothing but closing marks around them. So `„Geh.“` ends a sentence and `„RAUS!“` isn't a name, but `„RAUS“` can be taken for one. A French opening quote with no space before it, as in `Alors...« Quoi ? »`, is taken to end a sentence.
 
-## Where the guesses stop
-Names, headings and the ends of sentences are guessed from wording. If a line gets the wrong type, choose it by hand.
-
-- **Names** are in capitals, unless they've spoken earlier. In a name or a heading, a word may begin with Mc, Mac, De, Di, Du, La or Le directly before a capital, as in `McCLANE` or `DR. DeLUCA`. It's shown all in capitals, and saved as you typed it. `McClane`, `De LUCA` and `VanDYKE` aren't recognized.
-- **Directly under a direction,** a name has to be in capitals, even if it has spoken. There, as under speech, a shout with no punctuation can be taken for a name: `GET OUT` is a speaker if there's a line directly under it, while `GET OUT!` is speech.
-- **Headings** open with INT, EXT or I/E, in any case. Directly under a name, a direction or a label such as `COLD OPEN`, one also has to be in capitals, or end in a dash and a time, as `int. bar - night` does. The dash is `-`, `--`, `–` or `—`, with space on each side. The times are day, night, morning, afternoon, evening, dawn, dusk, later and continuous. So `int. bar`, `int. bar - noon` and `int. bar - night.` are speech there, and the label becomes their speaker, while a spoken `Ext. 204 - later` is a heading.
-- **Sentences** end at `.`, `!`, `?`, `…` or a full-width stop, and any closing marks. One that ends like an initial or a title ("3-D.", "Main St.") isn't seen to end.
-- **The quotes `“`, `‘` and `«`** close a quotation only between a sentence's stop and the next space or the line's end, with nothing but closing marks around them, as in `„Geh.“` or `»Geh.«`. So a French opening quote with no space before it, as in `Alors...« Quoi ? »`, is taken to end a sentence, and a shout with no stop, such as `„RAUS“`, can be taken for a name.
+## Other limits
+- A rename goes by the types that are shown, so a wrong guess can make it miss a name or reword a line of speech.
+- A paste that the terminal doesn't mark as one runs as keys, and its tabs accept suggestions.
+- A save parts the script from its hard links, so the file's other names keep the old draft.
+- A script that's removed while it's open is written again with the permissions of any new file.
+- The file isn't watched. If someone replaces it after your last save, that's noticed only at your next edit, Ctrl-S or exit.
+- Two of these editors take turns to save, by a lock. Another program doesn't take that lock, so a change that it makes at the very instant of a save can be lost.
 
 ## What's proved
 A proof covers the calls that return. That the code doesn't panic is only tested: indexes and the caret's place are checked as it runs, and a key that panics is dropped, leaving the script as it was.
@@ -134,7 +142,7 @@ Comparing spellings of a name, the order of the speakers, and the report's text 
 - Only a save, a conflict's copy and an export write files. A copy never replaces a file.
 - A copy is created, and saved again, only by the library's calls for private files.
 
-What a save puts in the file, the mode that a copy ends up with, noticing somebody else's change, saving within two seconds, and keeping an export off the script are only tested. Those tests include a power cut or a disk error at each step of a save, a full disk, and two editors on one file. Two of these editors take turns by a lock. Another program doesn't take it, so a change that it makes in the instant between a save's last check and its rename would be lost. The file isn't watched, so if someone replaces it after your last save, that's noticed only at your next edit, Ctrl-S or exit.
+What a save puts in the file, the mode that a copy ends up with, noticing somebody else's change, saving within two seconds, and keeping an export off the script are only tested. Those tests include a power cut or a disk error at each step of a save, a full disk, and two editors on one file.
 
 ## What else is only tested
 The rest of guessing a line's type, suggestions, what each key does, and keeping text within the margins.
