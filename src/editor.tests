@@ -5,6 +5,7 @@ import ./app { App }
 import ./script_file
 import ./view
 
+// What a terminal sends for each key. Enter is "\r", and Tab is "\t".
 pub const up = "\x1b[A"
 pub const down = "\x1b[B"
 pub const right = "\x1b[C"
@@ -14,7 +15,27 @@ pub const end = "\x1b[F"
 pub const page_up = "\x1b[5~"
 pub const page_down = "\x1b[6~"
 pub const delete = "\x1b[3~"
+pub const backspace = "\x7f"
 pub const escape = "\x1b"
+pub const shift_tab = "\x1b[Z"
+
+pub fn shift(key: Str) -> Text { modified(key, 2) }
+
+pub fn ctrl_shift(key: Str) -> Text { modified(key, 6) }
+
+// The key is a letter or a motion key.
+pub fn ctrl(key: Str) -> Text {
+  if key.size == 1 { "{Char(key[0] & 0x1f)}" } else { modified(key, 5) }
+}
+
+pub fn alt(digit: Int) -> Text { "\x1b{digit}" }
+
+pub fn pasted(text: Str) -> Text { "\x1b[200~{text}\x1b[201~" }
+
+fn modified(key: Str, code: Int) -> Text {
+  if key.strip_suffix("~") is some(stem) { return "{stem};{code}~" }
+  "\x1b[1;{code}{key.last_bytes(1)}"
+}
 
 // A script is written as its file, with " / " between the lines.
 pub const bar = "INT. BAR - NIGHT / MARA / You are late. / [action] BANG / Glass falls. / "
@@ -28,29 +49,13 @@ pub fn split_speech() -> Text {
     + "and nobody is coming for us tomorrow or the day after that."
 }
 
-pub fn shift(key: Str) -> Text { modified(key, 2) }
-
-pub fn ctrl_shift(key: Str) -> Text { modified(key, 6) }
-
-// The key is a letter or a motion key.
-pub fn ctrl(key: Str) -> Text {
-  if key.size == 1 { "{Char(key[0] & 0x1f)}" } else { modified(key, 5) }
-}
-
-pub fn pasted(text: Str) -> Text { "\x1b[200~{text}\x1b[201~" }
-
-fn modified(key: Str, code: Int) -> Text {
-  if key.strip_suffix("~") is some(stem) { return "{stem};{code}~" }
-  "\x1b[1;{code}{key.last_bytes(1)}"
-}
-
 pub data Editor { app: App, session: ui.Session, frame: Frame }
 
-pub fn Editor.new(script: Str) -> Editor {
+pub fn Editor.new(script: Str, size: (Int, Int) = (80, 24)) -> Editor {
   var editor = Editor {
     app: App(script_file.decode(script.replace(" / ", "\n") + "\n")),
-    session: ui.Session.new((80, 24)),
-    frame: Frame.new((80, 24)),
+    session: ui.Session.new(size),
+    frame: Frame.new(size),
   }
 
   editor.press("")
@@ -64,8 +69,8 @@ pub fn Editor.press(edit self, keys: Str) {
   })
 }
 
-pub fn after(script: Str, keys: Str) -> Editor {
-  var editor = Editor(script)
+pub fn after(script: Str, keys: Str, size: (Int, Int) = (80, 24)) -> Editor {
+  var editor = Editor(script, size)
   editor.press(keys)
   editor
 }

@@ -1,5 +1,6 @@
 import ./editor {
-  after, ctrl, ctrl_shift, delete, end, escape, left, pasted, script_a, shift, split_speech, up,
+  after, alt, backspace, ctrl, ctrl_shift, delete, end, escape, left, pasted, script_a, shift,
+  split_speech, up,
 }
 
 fn search(text: Str) -> Text { "{ctrl("f")}{text}\r" }
@@ -32,7 +33,7 @@ test "a match goes across a page break, and leaves out its marks" {
 
 test "typing, pasting and Backspace edit only the prompt's text" {
   var editor = after(script_a, ctrl_shift(left) + ctrl("c") + ctrl("f"))
-  editor.press("\x7f東e\u{301}\x7f" + ctrl("v") + pasted("a\rb\r"))
+  editor.press("{backspace}東e\u{301}{backspace}" + ctrl("v") + pasted("a\rb\r"))
   expect editor.bottom_row() == "Find: 東late.a b" and editor.frame.cursor == (17, 23)
   expect editor.file() == script_a and editor.highlighted() == ["late."]
 }
@@ -41,7 +42,7 @@ test "other keys do nothing at the prompt" {
   var editor = after(script_a, "\r\rM{ctrl("f")}go")
   before = editor.frame.runs()
   editor.press(
-    each(left, shift(up), delete, "\t", "\x1b2", ctrl(each("a", "f", "g", "o", "t", "x", "z")))
+    each(left, shift(up), delete, "\t", alt(2), ctrl(each("a", "f", "g", "o", "t", "x", "z")))
   )
   expect editor.frame.runs() == before and editor.file() == "{script_a} /  / M"
 }

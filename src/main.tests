@@ -5,16 +5,7 @@ import extra/tui
 import server/scenarios {
   HostProcess, becomes_true, read_file, run_command, set_disk_fault, start_command, write_file,
 }
-
-const ctrl_c = "\x03"
-const ctrl_e = "\x05"
-const ctrl_f = "\x06"
-const ctrl_o = "\x0f"
-const ctrl_q = "\x11"
-const ctrl_r = "\x12"
-const ctrl_s = "\x13"
-const ctrl_y = "\x19"
-const ctrl_z = "\x1a"
+import ./editor { alt, backspace, ctrl, shift, up }
 
 fn screen(editor: HostProcess) -> Text {
   var pane = tui.Pane.new(80, 24, 0)
@@ -35,14 +26,14 @@ fn open_editor() -> HostProcess {
 }
 
 fn quit(editor: HostProcess) -> Int? {
-  editor.type_text(ctrl_q)
+  editor.type_text(ctrl("q"))
   editor.wait_for_exit(10s)
 }
 
 test "a script and its chosen types are there when it's opened again" with scenarios {
   scenarios.run(main, autostart: false, () => {
     first = open_editor()
-    press(first, "MARA\rGo.\rINT. BAR\x1b5", "unsaved")
+    press(first, "MARA\rGo.\rINT. BAR{alt(5)}", "unsaved")
     expect quit(first) == 0 and read_file("play.txt") == "MARA\nGo.\n[speech] INT. BAR\n"
 
     second = open_editor()
@@ -54,7 +45,7 @@ test "McCLANE is a speaker as it's typed, and is saved as it was typed" with sce
   scenarios.run(main, autostart: false, () => {
     editor = open_editor()
     press(editor, "McCLANE", " ".repeat(22) + "MCCLANE")
-    press(editor, "\rGo.{ctrl_s}", "Go.")
+    press(editor, "\rGo.{ctrl("s")}", "Go.")
     expect quit(editor) == 0 and read_file("play.txt") == "McCLANE\nGo.\n"
   })
 }
@@ -83,11 +74,11 @@ test "every kind of change is saved by itself, even just after a save" with scen
     for (keys, last_line) in [
       ("\rext. b", "ext. b"),
       ("\t", "EXT. BAR"),
-      (ctrl_z, "ext. b"),
-      (ctrl_y, "EXT. BAR"),
-      ("\x1b2", "[action] EXT. BAR"),
-      ("\x7f", "[action] EXT. BA"),
-      ("Y{ctrl_o}", "[action] EXT. BAY"),  // The scene list stays open.
+      (ctrl("z"), "ext. b"),
+      (ctrl("y"), "EXT. BAR"),
+      (alt(2), "[action] EXT. BAR"),
+      (backspace, "[action] EXT. BA"),
+      ("Y{ctrl("o")}", "[action] EXT. BAY"),  // The scene list stays open.
     ] {
       editor.type_text(keys)
       scenarios.wait(2100ms)
@@ -103,7 +94,7 @@ test "a move, a cut and a paste are each saved by themselves" with scenarios {
     write_file("play.txt", "INT. BAR\nMARA\nGo.\n\nEXT. PIER\nmara\nNo.\n")
     editor = open_editor()
     moved = "EXT. PIER\n[speaker] mara\nNo.\nINT. BAR\nMARA\nGo.\n\n"
-    (move_up, cut_all, paste) = ("\x0f\x1b[1;2A", "\r\x01\x18", "\x16")
+    (move_up, cut_all, paste) = (ctrl("o") + shift(up), "\r" + ctrl("a") + ctrl("x"), ctrl("v"))
     for (keys, saved) in [(move_up, moved), (cut_all, "\n"), (paste, moved)] {
       editor.type_text(keys)
       scenarios.wait(2100ms)
@@ -120,14 +111,18 @@ test "a rename is saved by itself, and so are its undo and redo" with scenarios 
     renamed = "[speaker] Al\nGo.\n[speaker] Al (O.S.)\nNo.\n"
     write_file("play.txt", before)
     editor = open_editor()
-    for (keys, saved) in [("\x1b[A{ctrl_r}Al\r", renamed), (ctrl_z, before), (ctrl_y, renamed)] {
+    for (keys, saved) in [
+      ("{up}{ctrl("r")}Al\r", renamed),
+      (ctrl("z"), before),
+      (ctrl("y"), renamed),
+    ] {
       editor.type_text(keys)
       scenarios.wait(2100ms)
       expect read_file("play.txt") == saved
     }
 
     // A name that hasn't been entered is neither exported nor saved.
-    press(editor, "{ctrl_r}TOM{ctrl_e}", "Wrote")
+    press(editor, "{ctrl("r")}TOM{ctrl("e")}", "Wrote")
     expect screen(editor).lines()[23] == " Rename AL to: TOM"
     expect read_file("play.scenes.txt") == "Before the first scene\n   AL\n"
     expect quit(editor) == 0 and read_file("play.txt") == renamed
@@ -152,9 +147,9 @@ const leave_screen = "\x1b[?1049l"
 test "Ctrl-Z in the scene list or the prompt doesn't suspend with my work unsaved" with scenarios {
   scenarios.run(main, autostart: false, () => {
     editor = open_editor()
-    (key, shown) = each((ctrl_o, "Who speaks"), (ctrl_f, "Find:"))
+    (key, shown) = each((ctrl("o"), "Who speaks"), (ctrl("f"), "Find:"))
     press(editor, "INT. BAR{key}", shown)
-    editor.type_text(ctrl_z)
+    editor.type_text(ctrl("z"))
     scenarios.wait(2100ms)
     expect not editor.terminal_output().contains(leave_screen)
     expect read_file("play.txt") == "INT. BAR\n" and quit(editor) == 0
@@ -166,8 +161,8 @@ test "saving and exporting work whether or not the scene list or the prompt is o
     with scenarios {
   scenarios.run(main, autostart: false, () => {
     editor = open_editor()
-    (key, name) = each((ctrl_s, "play.txt"), (ctrl_e, "play.scenes.txt"))
-    editor.type_text("INT. BAR{each("", ctrl_o, ctrl_f)}{key}")
+    (key, name) = each((ctrl("s"), "play.txt"), (ctrl("e"), "play.scenes.txt"))
+    editor.type_text("INT. BAR{each("", ctrl("o"), ctrl("f"))}{key}")
     expect becomes_true(1s, () => (read_file(name) else "").contains("INT. BAR"))
     expect quit(editor) == 0
   })
@@ -176,7 +171,7 @@ test "saving and exporting work whether or not the scene list or the prompt is o
 test "Ctrl-C doesn't quit, wherever it's pressed" with scenarios {
   scenarios.run(main, autostart: false, () => {
     editor = open_editor()
-    editor.type_text("INT. BAR{each("", ctrl_o, ctrl_f)}{ctrl_c}")
+    editor.type_text("INT. BAR{each("", ctrl("o"), ctrl("f"))}{ctrl("c")}")
     expect editor.wait_for_exit(5s) is none
     expect quit(editor) == 0 and read_file("play.txt") == "INT. BAR\n"
   })
@@ -199,8 +194,8 @@ test "two editors on one file both keep their work" with scenarios {
   scenarios.run(main, autostart: false, () => {
     write_file("play.copy-1.txt", "Earlier.\n")
     (first, second) = (open_editor(), open_editor())
-    first.type_text("Rain.{ctrl_s}")
-    second.type_text("Wind.{ctrl_s}")
+    first.type_text("Rain.{ctrl("s")}")
+    second.type_text("Wind.{ctrl("s")}")
     expect becomes_true(
       5s,
       () => (screen(first) + screen(second)).contains("is now play.copy-2.txt"),
@@ -221,7 +216,7 @@ test "my work is kept if someone replaces the script after it was saved" with sc
     expect becomes_true(5s, () => read_file("play.txt") == "Rain.\n")
 
     write_file("play.txt", "Theirs.\n")
-    if each(false, true) { press(editor, ctrl_s, "is now play.copy-1.txt") }
+    if each(false, true) { press(editor, ctrl("s"), "is now play.copy-1.txt") }
     expect quit(editor) == 1
     expect read_file("play.txt") == "Theirs.\n" and read_file("play.copy-1.txt") == "Rain.\n"
   })
@@ -249,10 +244,10 @@ test "a private script's copy is private, and its exports are like any new file"
     editor = open_editor()
     press(editor, " falls", "unsaved")
     write_file("play.txt", "Theirs.\n")
-    press(editor, ctrl_s, "is now play.copy-1.txt")
+    press(editor, ctrl("s"), "is now play.copy-1.txt")
     expect read_file("play.copy-1.txt") == "Rain falls\n" and mode_of("play.copy-1.txt") == 0o600
 
-    press(editor, " hard{ctrl_e}", "Wrote")
+    press(editor, " hard{ctrl("e")}", "Wrote")
     expect quit(editor) == 1 and read_file("play.copy-1.txt") == "Rain falls hard\n"
     expect mode_of("play.copy-1.txt") == 0o600 and mode_of("play.pages.txt") == 0o644
     expect read_file("play.txt") == "Theirs.\n"
@@ -274,7 +269,7 @@ test "a save that fails is shown while the prompt is open too" with scenarios {
   scenarios.run(main, autostart: false, () => {
     editor = open_editor()
     set_disk_fault(:full)
-    press(editor, "Rain.{ctrl_f}ra", "Not saved")
+    press(editor, "Rain.{ctrl("f")}ra", "Not saved")
     expect screen(editor).lines()[23] == " Find: ra"
     set_disk_fault(:ok)
     expect quit(editor) == 0 and read_file("play.txt") == "Rain.\n"
@@ -285,7 +280,7 @@ test "a script that can't be saved at all is printed at the end" with scenarios 
   scenarios.run(main, autostart: false, () => {
     editor = open_editor()
     set_disk_fault(:full)
-    press(editor, "\x1b5Rain.", "Rain.")
+    press(editor, "{alt(5)}Rain.", "Rain.")
     expect quit(editor) == 1 and editor.terminal_output().contains("[speech] Rain.")
   })
 }
@@ -305,7 +300,7 @@ test "Ctrl-E writes the pages and the scene list, and --print gives the same" wi
     editor = open_editor()
     press(
       editor,
-      "int. bar\rMARA\rGo.\r\rTHE END{ctrl_e}",
+      "int. bar\rMARA\rGo.\r\rTHE END{ctrl("e")}",
       "Wrote play.pages.txt and play.scenes.txt",
     )
 
@@ -356,13 +351,13 @@ test "an export never replaces the script, even through a link" with scenarios {
     // Once this editor has moved to a copy, the script has somebody else's work in it.
     expected = if each(false, true) {
       write_file("play.pages.txt", "Theirs.\n")
-      press(editor, "x{ctrl_s}", "Someone else")
+      press(editor, "x{ctrl("s")}", "Someone else")
       "Theirs.\n"
     } else {
       "[speech] Go.\n"
     }
 
-    press(editor, ctrl_e, "Not exported: play.pages.txt is the script itself")
+    press(editor, ctrl("e"), "Not exported: play.pages.txt is the script itself")
     expect read_file("play.pages.txt") == expected and quit(editor) is not none
   })
 }
@@ -371,7 +366,7 @@ test "an export doesn't become a new script that's a link to its name" with scen
   scenarios.run(main, autostart: false, () => {
     link_script_to("play.pages.txt")
     editor = open_editor()
-    editor.type_text("Rain.{ctrl_e}")
+    editor.type_text("Rain.{ctrl("e")}")
     code = quit(editor)
     expect read_file("play.pages.txt") == "Rain.\n" and code == 0
   })
@@ -383,7 +378,7 @@ test "an output that can't be made is reported" with scenarios {
 
     editor = open_editor()
     set_disk_fault(:full)
-    press(editor, "Rain.{ctrl_e}", "Not exported")
+    press(editor, "Rain.{ctrl("e")}", "Not exported")
     set_disk_fault(:ok)
     expect quit(editor) == 0
   })

@@ -1,6 +1,6 @@
 import ./editor {
-  Editor, after, ctrl, ctrl_shift, delete, down, end, escape, home, left, pasted, right, shift,
-  split_speech, up,
+  Editor, after, alt, backspace, ctrl, ctrl_shift, delete, down, end, escape, home, left, pasted,
+  right, shift, split_speech, up,
 }
 import ./printing
 import ./recognize
@@ -85,7 +85,7 @@ test "Esc or a blank name cancels, and a name with a parenthesis is refused" {
   refusal = "Not renamed: a name can't have a parenthesis in it."
   help = Editor(script_c).bottom_row()
   var editor = after(script_c, to_jon)
-  for keys in ["TOM\x1b", "   \r", "TOM (O.S.)\r", "\r", "\u{a0}\r", "TOM(\r", "TOM)\r"] {
+  for keys in ["TOM{escape}", "   \r", "TOM (O.S.)\r", "\r", "\u{a0}\r", "TOM(\r", "TOM)\r"] {
     editor.press(ctrl("r"))
     expect editor.bottom_row() == "Rename JON to:"
     editor.press(keys)
@@ -113,8 +113,8 @@ test "Ctrl-R drops the selection, and goes by the caret's line" {
 
 test "the prompt is edited as the one for finding is, and leaves the last search alone" {
   var editor = after(script_c, "{ctrl("f")}pier\r" + ctrl("c") + to_jon + ctrl("r"))
-  editor.press("\x7f東e\u{301}\x7f" + ctrl("v") + pasted("A\rB\r"))
-  editor.press(each(left, shift(up), delete, "\t", "\x1b2", ctrl(each("f", "g", "o", "r", "z"))))
+  editor.press("{backspace}東e\u{301}{backspace}" + ctrl("v") + pasted("A\rB\r"))
+  editor.press(each(left, shift(up), delete, "\t", alt(2), ctrl(each("f", "g", "o", "r", "z"))))
   expect editor.bottom_row() == "Rename JON to: 東PIERA B" and editor.frame.cursor == (25, 23)
   expect editor.file() == script_c
   editor.press("\r" + ctrl("g"))
@@ -140,7 +140,7 @@ test "a long or wide name leaves room in the prompt for the new one" {
 }
 
 test "nothing is suggested after a rename, its undo or its redo" {
-  var editor = after(script_c, to_line(2) + end + "\x7fA")
+  var editor = after(script_c, to_line(2) + end + "{backspace}A")
   expect editor.bottom_row().starts_with("Tab: MARA'S MOTHER")
   for keys in [rename_to("MAR"), ctrl("z"), ctrl("y")] {
     editor.press(keys)
@@ -217,9 +217,9 @@ test "after any keys, a rename keeps the types on the screen, and is one step fo
     shift(up),
     "\r",
     "\r\rJON",
-    "\x7f",
+    backspace,
     "\t",
-    "\x1b3",
+    alt(3),
     ctrl("z"),
   ]
   names = ["ANNA", "MARA", "jon", "int. hall", "No."]

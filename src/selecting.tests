@@ -1,6 +1,6 @@
 import ./editor {
-  after, ctrl, ctrl_shift, delete, down, end, escape, home, left, page_down, page_up, right,
-  script_a, script_b, shift, split_speech, up,
+  after, alt, backspace, ctrl, ctrl_shift, delete, down, end, escape, home, left, page_down,
+  page_up, pasted, right, script_a, script_b, shift, split_speech, up,
 }
 
 test "Shift with any motion key selects from where the caret was to where that key goes" {
@@ -50,7 +50,7 @@ test "page marks are never selected" {
 }
 
 test "Esc drops the selection, and so does another key, which then acts at the caret" {
-  key = each(escape, left, right, up, ctrl(end), "\t", "\x1b2", ctrl("t"), ctrl("z"), ctrl("o"))
+  key = each(escape, left, right, up, ctrl(end), "\t", alt(2), ctrl("t"), ctrl("z"), ctrl("o"))
   motion = each(left, home)
   (selected, plain) =
     (after(script_a, ctrl_shift(motion) + key), after(script_a, ctrl(motion) + key))
@@ -85,7 +85,7 @@ test "a word that's typed over a selection is undone with it, in one step" {
 }
 
 test "Enter or a paste replaces the selection, and Backspace or Delete removes it" {
-  (key, rest) = each(("\r", " / "), ("\x1b[200~a\rb\x1b[201~", "a / b"), ("\x7f", ""), (delete, ""))
+  (key, rest) = each(("\r", " / "), (pasted("a\rb"), "a / b"), (backspace, ""), (delete, ""))
   expect after("Too late.", ctrl_shift(left) + key).file() == "Too {rest}"
 }
 
@@ -102,7 +102,7 @@ test "across lines, a line with no text left loses its choice" {
 
 test "a removal or replacement that would put two choices in one line changes nothing" {
   var editor = after(script_b, ctrl(home) + ctrl(right) + ctrl_shift(right).repeat(2))
-  for key in [delete, "\x7f", "x", "\x1b[200~ab\x1b[201~"] {
+  for key in [delete, backspace, "x", pasted("ab")] {
     editor.press(key)
     expect editor.bottom_row().starts_with("Not joined")
     expect editor.file() == script_b and editor.highlighted() == ["two ", "three "]

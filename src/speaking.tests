@@ -1,5 +1,5 @@
 // Who speaks, as a script is typed or opened.
-import ./editor { Editor, after, ctrl, left }
+import ./editor { Editor, after, alt, ctrl, left }
 import ./printing
 import ./recognize
 import ./scenes
@@ -56,7 +56,7 @@ test "a shout, a name in small letters or a name with nothing under it is still 
 
 test "an accepted name that opens as a heading does is marked as a speaker" {
   name = each("INT. VOICE", "EXT. SPEAKER")
-  editor = typed("INT. BAR - DAY / \x1b3{name} / Run. / MARA / Why? / \t / Because.")
+  editor = typed("INT. BAR - DAY / {alt(3)}{name} / Run. / MARA / Why? / \t / Because.")
   expect editor.report() == "1. INT. BAR - DAY\n   {name}, MARA\n"
   expect editor.file().ends_with("Why? / [speaker] {name} / Because.")
   expect editor.kinds() == "heading speaker speech speaker speech speaker speech"

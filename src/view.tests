@@ -1,28 +1,16 @@
-// A Session runs the view with no terminal.
+import ./editor {
+  Editor, after, alt, backspace, ctrl, ctrl_shift, delete, down, end, escape, home, left, page_down,
+  page_up, pasted, right, shift, shift_tab, up,
+}
 import ./recognize
 import ./samples
 
-const up = "\x1b[A"
-const down = "\x1b[B"
-const left = "\x1b[D"
-const ctrl_left = "\x1b[1;5D"
-const ctrl_right = "\x1b[1;5C"
-const page_up = "\x1b[5~"
-const home = "\x1b[H"
-const end = "\x1b[F"
-
 // Returns the screen after these keys are typed into an empty script. At the usual width, the page
 // begins in column 0.
-fn screen_after(typed: Str, size: (Int, Int) = (61, 24)) -> Frame {
-  var app = App([]), session = ui.Session.new(size)
-  session.send_keys(typed)
-  session.render((edit provider) => with ui.View = edit provider {
-    show(edit app, "play.txt", true)
-  })
-}
+fn screen_after(typed: Str, size: (Int, Int) = (61, 24)) -> Frame { after("", typed, size).frame }
 
 test "what's typed or pasted is shown, with the cursor after it" {
-  frame = screen_after("Rain.\r\x1b[200~Wnd.\x1b[201~{left.repeat(3)}i")
+  frame = screen_after("Rain.\r{pasted("Wnd.")}{left.repeat(3)}i")
   expect frame.text().starts_with("Rain.\nWind.\n") and frame.cursor == (2, 1)
 }
 
@@ -48,11 +36,11 @@ test "Home and End stay in their row of a line that wraps" {
 
 test "Ctrl-Left and Ctrl-Right go by words, and then to the script's start or end" {
   typed = " Rain falls.\rWind too."
-  expect screen_after(typed + ctrl_left).cursor == (5, 1)
-  expect screen_after(typed + ctrl_left.repeat(3)).cursor == (5, 0)
-  expect screen_after(typed + ctrl_left.repeat(5) + "x").text().starts_with("x Rain")
-  expect screen_after(typed + ctrl_left.repeat(3) + ctrl_right).cursor == (0, 1)
-  expect screen_after(typed + ctrl_left + ctrl_right).cursor == (9, 1)
+  expect screen_after(typed + ctrl(left)).cursor == (5, 1)
+  expect screen_after(typed + ctrl(left).repeat(3)).cursor == (5, 0)
+  expect screen_after(typed + ctrl(left).repeat(5) + "x").text().starts_with("x Rain")
+  expect screen_after(typed + ctrl(left).repeat(3) + ctrl(right)).cursor == (0, 1)
+  expect screen_after(typed + ctrl(left) + ctrl(right)).cursor == (9, 1)
 }
 
 test "the page is centered, and scrolls to keep the caret in sight" {
@@ -73,28 +61,27 @@ test "a page break is shown as soon as typing reaches it" {
 }
 
 test "a type that's chosen is marked, and stays as the line is typed" {
-  frame = screen_after("\x1b5INT. BAR", (64, 24))
+  frame = screen_after("{alt(5)}INT. BAR", (64, 24))
   expect frame.text().starts_with("•           INT. BAR")
     and frame.text().contains("Speech (chosen)")
-  expect screen_after("\x1b5INT. BAR\x1b0").text().contains("Scene heading  ")
+  expect screen_after("{alt(5)}INT. BAR{alt(0)}").text().contains("Scene heading  ")
 }
 
 test "Alt-1 to Alt-5 each choose their type" {
   for index, label in ["Scene heading", "Action", "Speaker", "Direction", "Speech"] {
-    expect screen_after("x\x1b{index + 1}").text().contains("{label} (chosen)")
+    expect screen_after("x{alt(index + 1)}").text().contains("{label} (chosen)")
   }
 }
 
 test "Ctrl-T goes through the types and back to automatic" {
-  expect screen_after("x\x14\x14\x14").text().contains("Speaker (chosen)")
-  expect not screen_after("x" + "\x14".repeat(6)).text().contains("chosen")
+  expect screen_after("x" + ctrl("t").repeat(3)).text().contains("Speaker (chosen)")
+  expect not screen_after("x" + ctrl("t").repeat(6)).text().contains("chosen")
 }
 
 test "a join that's refused says why" {
-  expect screen_after("\x1b5Go\r\x1b2Rain{home}\x7f").text().contains("Not joined")
+  expect screen_after("{alt(5)}Go\r{alt(2)}Rain{home}{backspace}").text().contains("Not joined")
 }
 
-const shift_tab = "\x1b[Z"
 const conversation = "INT. BAR - DAY\r\rMARA\rGo.\r\rJON\rNo.\r\r"
 
 // Returns the row that the cursor is in.
@@ -122,21 +109,22 @@ test "a location is completed" {
 }
 
 test "an accepted name is a speaker, even if it doesn't look like one" {
-  expect screen_after("\x1b3美咲\rGo.\r\r\t").text().contains("Speaker (chosen)")
+  expect screen_after("{alt(3)}美咲\rGo.\r\r\t").text().contains("Speaker (chosen)")
 }
 
 test "Ctrl-Z undoes and Ctrl-Y redoes" {
-  expect cursor_row(screen_after("Rain falls\x1a")) == "Rain"
-  expect cursor_row(screen_after("Rain falls\x1a\x1a\x19\x19")) == "Rain falls"
+  expect cursor_row(screen_after("Rain falls{ctrl("z")}")) == "Rain"
+  expect cursor_row(screen_after("Rain falls" + ctrl("z").repeat(2) + ctrl("y").repeat(2)))
+    == "Rain falls"
 }
 
 test "Ctrl-O lists the scenes from the caret's, and Enter goes to one" {
-  typed = conversation + "EXT. ROAD\x0f"
+  typed = conversation + "EXT. ROAD{ctrl("o")}"
   list = screen_after(typed + "x")
   expect list.text().contains("MARA, JON") and ui.highlighted_text(list).contains("2. EXT. ROAD")
   expect screen_after(typed + up + "\r").cursor == (0, 0)
-  expect cursor_row(screen_after(typed + "x\x1b")) == "EXT. ROAD"
-  expect screen_after("\x0f").text().contains("no scenes yet")
+  expect cursor_row(screen_after(typed + "x{escape}")) == "EXT. ROAD"
+  expect screen_after(ctrl("o")).text().contains("no scenes yet")
 }
 
 const all_keys: List<Text> = [
@@ -148,27 +136,27 @@ const all_keys: List<Text> = [
   up,
   down,
   left,
-  "\x1b[C",
+  right,
   home,
   end,
   page_up,
-  "\x1b[6~",
-  ctrl_left,
-  ctrl_right,
-  "\x1b[1;2A",
-  "\x1b[1;2C",
-  "\x1b[1;6D",
-  "\x18",
-  "\x03",
-  "\x16",
-  "\x7f",
-  "\x1b[3~",
-  "\x14",
-  "\x1b3",
-  "\x1b5",
-  "\x1a",
-  "\x19",
-  "\x0f",
+  page_down,
+  ctrl(left),
+  ctrl(right),
+  shift(up),
+  shift(right),
+  ctrl_shift(left),
+  ctrl("x"),
+  ctrl("c"),
+  ctrl("v"),
+  backspace,
+  delete,
+  ctrl("t"),
+  alt(3),
+  alt(5),
+  ctrl("z"),
+  ctrl("y"),
+  ctrl("o"),
   "MARA",
   "j",
   "int. ",
@@ -176,8 +164,8 @@ const all_keys: List<Text> = [
   "Go. ",
   "東",
   "\u{301}",
-  "\x1b[200~\t\x0c\u{3000}a\r\n\x1b[201~",
-  "\x1b[200~word and word and word and word. \x1b[201~",
+  pasted("\t\x0c\u{3000}a\r\n"),
+  pasted("word and word and word and word. "),
 ]
 
 test "whatever keys are pressed near a page break, the caret stays in sight" (
@@ -186,17 +174,12 @@ test "whatever keys are pressed near a page break, the caret stays in sight" (
 ) {
   set_time_limit(120s)
   size = if is_tiny { (12, 8) } else { (80, 24) }
-  lines =
-    samples.lines("INT. BAR\n" + "Rain.\n".repeat(47) + "JON\nNo. Never again, not for anything.")
-  var app = App(lines), session = ui.Session.new(size)
+  var editor =
+    Editor("INT. BAR / " + "Rain. / ".repeat(47) + "JON / No. Never again, not for anything.", size)
   for choice in choices {
-    session.send_keys(all_keys[choice % all_keys.size])
-    frame = session.render((edit provider) => with ui.View = edit provider {
-      show(edit app, "play.txt", true)
-    })
-
-    if app.scene_list is none and app.notice.is_empty() {
-      expect frame.cursor is some((x, y)) and 0 <= x < size.0 and 0 <= y < size.1 - 2
+    editor.press(all_keys[choice % all_keys.size])
+    if editor.app.scene_list is none and editor.app.notice.is_empty() {
+      expect editor.frame.cursor is some((x, y)) and 0 <= x < size.0 and 0 <= y < size.1 - 2
     }
   }
 }
@@ -260,18 +243,11 @@ test "every page of a long script is drawn as it's printed, with its blank rows 
   expect app.layout.page_count() > 2
 }
 
-const ways_to_stop_typing: List<Text> = [left, "\x1b[C", up, down, home, "\x1b[1;5F", "\x0f"]
+const ways_to_stop_typing: List<Text> = [left, right, up, down, home, ctrl(end), ctrl("o")]
 
 // Returns the editor after these keys are typed at the end of a scene of so many rows.
 fn app_after(rows: Size, typed: Str) -> App {
-  var app = App(samples.lines("INT. BAR\n\nRain.\n\n\n" + "Wind.\n".repeat(rows - 5)))
-  var session = ui.Session.new((80, 24))
-  session.send_keys(typed)
-  _ = session.render((edit provider) => with ui.View = edit provider {
-    show(edit app, "play.txt", true)
-  })
-
-  app
+  after("INT. BAR /  / Rain. /  /  / " + "Wind. / ".repeat(rows - 5), typed).app
 }
 
 test "a name that's left without a speech goes back to the page that it's printed on" {
@@ -284,7 +260,7 @@ test "a name that's left without a speech goes back to the page that it's printe
 }
 
 test "a key that changes nothing doesn't move the page breaks" {
-  app = app_after(53, "THE END{end}" + each("\t", shift_tab, "\x1b[3~", "\x19"))
+  app = app_after(53, "THE END{end}" + each("\t", shift_tab, delete, ctrl("y")))
   expect app.layout.page_count() == 1
   expect_screen_as_printed(app)
 }
@@ -296,7 +272,7 @@ test "a page may begin with a row that takes no cell of the screen" {
 }
 
 test "a script that's been deleted shows one empty page" {
-  app = app_after(50, "\x7f".repeat(342) + left)
+  app = app_after(50, backspace.repeat(342) + left)
   expect_screen_as_printed(app)
   expect app.document.lines == samples.lines("")
 }
