@@ -2,7 +2,7 @@
 import extra/term_ui as ui
 import extra/tui { Frame }
 import ./app { App }
-import ./script_file
+import ./samples
 import ./view
 
 // What a terminal sends for each key. Enter is "\r", and Tab is "\t".
@@ -32,6 +32,10 @@ pub fn alt(digit: Int) -> Text { "\x1b{digit}" }
 
 pub fn pasted(text: Str) -> Text { "\x1b[200~{text}\x1b[201~" }
 
+pub fn find(text: Str) -> Text { "{ctrl("f")}{text}\r" }
+
+pub fn rename_to(name: Str) -> Text { "{ctrl("r")}{name}\r" }
+
 fn modified(key: Str, code: Int) -> Text {
   if key.strip_suffix("~") is some(stem) { return "{stem};{code}~" }
   "\x1b[1;{code}{key.last_bytes(1)}"
@@ -39,8 +43,8 @@ fn modified(key: Str, code: Int) -> Text {
 
 // A script is written as its file, with " / " between the lines.
 pub const bar = "INT. BAR - NIGHT / MARA / You are late. / [action] BANG / Glass falls. / "
-pub const script_a = "{bar} / EXT. PIER - DAWN / mara / Too late."
-pub const script_b = "[action] One two / [speech] three four"
+pub const two_scenes = "{bar} / EXT. PIER - DAWN / mara / Too late."
+pub const two_choices = "[action] One two / [speech] three four"
 
 // Page 1 ends after this speech's first sentence.
 pub fn split_speech() -> Text {
@@ -53,7 +57,7 @@ pub data Editor { app: App, session: ui.Session, frame: Frame }
 
 pub fn Editor.new(script: Str, size: (Int, Int) = (80, 24)) -> Editor {
   var editor = Editor {
-    app: App(script_file.decode(script.replace(" / ", "\n") + "\n")),
+    app: App(samples.from_slashed(script)),
     session: ui.Session.new(size),
     frame: Frame.new(size),
   }
@@ -75,9 +79,7 @@ pub fn after(script: Str, keys: Str, size: (Int, Int) = (80, 24)) -> Editor {
   editor
 }
 
-pub fn Editor.file(self) -> Text {
-  script_file.encode(@app.document.lines).trim_suffix("\n").replace("\n", " / ")
-}
+pub fn Editor.file(self) -> Text { samples.to_slashed(@app.document.lines) }
 
 pub fn Editor.caret(self) -> (Int, Int) { (@app.document.caret.line, @app.document.caret.offset) }
 

@@ -1,11 +1,12 @@
 import ./editor {
-  Editor, after, bar, ctrl, ctrl_shift, delete, down, escape, left, pasted, script_a, shift, up,
+  Editor, after, bar, ctrl, ctrl_shift, delete, down, escape, find, left, pasted, shift, two_scenes,
+  up,
 }
 
 fn Editor.selected_scene(self) -> List<Text> { @highlighted().map(row => copy row.trim()) }
 
 test "Shift-Up swaps a scene with the one above, and one undo puts it back" {
-  var editor = after(script_a, ctrl("o"))
+  var editor = after(two_scenes, ctrl("o"))
   moved = "EXT. PIER - DAWN / [speaker] mara / Too late. / {bar}"
   for _ in 0..2 {
     editor.press(shift(up))
@@ -17,7 +18,7 @@ test "Shift-Up swaps a scene with the one above, and one undo puts it back" {
   expect editor.selected_scene() == ["2. INT. BAR - NIGHT", "MARA"]
   editor.press(escape)
   editor.press(ctrl("z"))
-  expect editor.file() == script_a and editor.caret() == (8, 9)
+  expect editor.file() == two_scenes and editor.caret() == (8, 9)
   editor.press(ctrl("y"))
   expect editor.file() == moved
 }
@@ -39,7 +40,7 @@ test "undoing a move shows the script as it was, with no name being typed" {
 }
 
 test "an opening stays first, even if someone speaks in it" {
-  script = "JON / Go. / {script_a}"
+  script = "JON / Go. / {two_scenes}"
   editor = after(script, ctrl("o") + up + each(shift(up), up + shift(up), up + shift(down)))
   expect editor.app.document.revision == 0 and editor.caret() == (10, 9)
   expect after(script, ctrl("o") + shift(up)).file().starts_with("JON / Go. / EXT. PIER")
@@ -52,7 +53,7 @@ test "the highlight follows a scene through a list that scrolls" {
 }
 
 test "the scene list shows its keys" {
-  expect after(script_a, ctrl("o")).frame
+  expect after(two_scenes, ctrl("o")).frame
     .text()
     .contains("enter go there  shift+up move up  shift+down move down  escape close")
 }
@@ -74,7 +75,7 @@ fn rewriting_keys() -> List<Text> {
     " ",
     pasted("ext. road\rJON"),
     ctrl("t"),
-    ctrl("f") + "a\r",
+    find("a"),
     ctrl("o") + shift(up) + escape,
     ctrl("o") + shift(down) + escape,
   ]
@@ -86,7 +87,7 @@ type Choices = List<u8> where it.size <= 40
 test "in any mix of moves, cuts and pastes, each is one step for undo and redo" (choices: Choices) {
   set_time_limit(120s)
   keys = rewriting_keys()
-  var editor = Editor(script_a.replace("Glass", "[speech] Glass"))
+  var editor = Editor(two_scenes.replace("Glass", "[speech] Glass"))
   for choice in choices {
     before = copy editor.app.document
     editor.press(keys[choice % keys.size])

@@ -1,9 +1,11 @@
 import ./editor {
-  after, ctrl, ctrl_shift, delete, down, end, home, left, pasted, right, script_a, script_b, shift,
+  after, ctrl, ctrl_shift, delete, down, end, home, left, pasted, right, shift, two_choices,
+  two_scenes,
 }
 
 test "a whole script is cut and pasted back with its choices" {
-  script = each(script_a, script_b, "[speech]  / Go. / [action]  / [heading] ", "[action] BANG")
+  script =
+    each(two_scenes, two_choices, "[speech]  / Go. / [action]  / [heading] ", "[action] BANG")
   var editor = after(script, ctrl("a") + ctrl("x"))
 
   // A removal within one line keeps its choice.
@@ -14,7 +16,7 @@ test "a whole script is cut and pasted back with its choices" {
 
 test "whole lines move to another scene with their choices, a step at a time" {
   var editor =
-    after(script_a, ctrl(home) + ctrl(right).repeat(8) + shift(down).repeat(2) + ctrl("x"))
+    after(two_scenes, ctrl(home) + ctrl(right).repeat(8) + shift(down).repeat(2) + ctrl("x"))
   cut = "INT. BAR - NIGHT / MARA / You are late. /  / EXT. PIER - DAWN / mara / Too late."
   expect editor.file() == cut
 
@@ -22,7 +24,7 @@ test "whole lines move to another scene with their choices, a step at a time" {
   moved = cut.replace("mara", "[action] BANG / Glass falls. / mara")
   expect editor.file() == moved and editor.caret() == (7, 0)
 
-  for (key, file) in [("z", cut[..]), ("z", script_a), ("y", cut[..]), ("y", moved[..])] {
+  for (key, file) in [("z", cut[..]), ("z", two_scenes), ("y", cut[..]), ("y", moved[..])] {
     editor.press(ctrl(key))
     expect editor.file() == file
   }
@@ -33,19 +35,19 @@ test "whole lines move to another scene with their choices, a step at a time" {
 }
 
 test "a cut that's refused keeps the script, the selection and the clipboard" {
-  var editor = after(script_b, ctrl_shift(left) + ctrl("c"))
+  var editor = after(two_choices, ctrl_shift(left) + ctrl("c"))
   expect editor.highlighted() == ["four"]
   editor.press(ctrl(home) + ctrl(right) + ctrl_shift(right).repeat(2) + ctrl("x"))
   expect editor.bottom_row().starts_with("Not joined")
-  expect editor.file() == script_b and editor.highlighted() == ["two ", "three "]
+  expect editor.file() == two_choices and editor.highlighted() == ["two ", "three "]
   editor.press(ctrl(end) + ctrl("v"))
-  expect editor.file() == "{script_b}four"
+  expect editor.file() == "{two_choices}four"
 }
 
 test "a whole line brings its choice, and part of one is plain text" {
   before_four = ctrl(end) + ctrl(left)
-  var editor = after(script_b, ctrl(home) + shift(end) + ctrl("c") + before_four + ctrl("v"))
-  expect editor.file() == script_b and editor.bottom_row().starts_with("Not joined")
+  var editor = after(two_choices, ctrl(home) + shift(end) + ctrl("c") + before_four + ctrl("v"))
+  expect editor.file() == two_choices and editor.bottom_row().starts_with("Not joined")
 
   editor.press(ctrl(home) + ctrl_shift(right) + ctrl("c") + before_four + ctrl("c"))
   expect editor.bottom_row().starts_with("Nothing to copy") and not editor.session.has_quit()
@@ -75,8 +77,8 @@ test "a pasted line joins what's there as two lines do" {
 
 test "a line may be pasted over all the text of one with another choice" {
   keys = ctrl(home) + shift(end) + ctrl("c") + ctrl(end) + shift(home) + ctrl("v")
-  expect after(script_b, keys).file() == "[action] One two / [action] One two"
-  expect after(script_b, keys + ctrl("z")).file() == script_b
+  expect after(two_choices, keys).file() == "[action] One two / [action] One two"
+  expect after(two_choices, keys + ctrl("z")).file() == two_choices
 }
 
 test "a paste from the terminal is plain text, even if it looks like a tag" {
@@ -85,9 +87,10 @@ test "a paste from the terminal is plain text, even if it looks like a tag" {
 
 test "with nothing to cut, copy or paste, there's only a message" {
   (key, verb) = each((ctrl("x"), "cut"), (ctrl("c"), "copy"), (ctrl("v"), "paste"))
-  editor = after(script_a, key)
+  editor = after(two_scenes, key)
   expect editor.bottom_row().starts_with("Nothing to {verb}") and editor.app.document.revision == 0
-  expect after(script_a, ctrl_shift(left) + each(ctrl("v"), pasted(""))).highlighted() == ["late."]
+  expect after(two_scenes, ctrl_shift(left) + each(ctrl("v"), pasted(""))).highlighted()
+    == ["late."]
 }
 
 test "a paste of one letter is a step of its own, even in the middle of a word" {

@@ -1,11 +1,10 @@
+import ./samples
 import ./scenes
 import ./script_file
 
-// A script is written as its file, with " / " between the lines.
 fn renamed_file(file: Str, character: Str, name: Str) -> (Text, Int) {
-  lines = script_file.decode(file.replace(" / ", "\n"))
-  renamed = rename_character(lines, none, character, name)
-  (script_file.encode(renamed.lines).trim_suffix("\n").replace("\n", " / "), renamed.count)
+  renamed = rename_character(samples.from_slashed(file), none, character, name)
+  (samples.to_slashed(renamed.lines), renamed.count)
 }
 
 test "a line keeps its extensions, its spaces and its choice" {
@@ -59,7 +58,8 @@ const stock: List<Text> = [
 
 const new_names: List<Text> = ["ANNA", "anna", "MARA", "mara", "jon", "INT. BAR", "int. x", "NO!"]
 
-// The ticket's rule, done slowly: recognize everything again after each choice.
+// Renames slowly. It rewords the character's lines, and marks each if the name has a small letter.
+// Then, from the top, it recognizes everything again, and a line that changed type gets a choice.
 fn model(parts: [Text], typing: Size?, character: Str, name: Str) -> Renamed {
   before = recognize.elements(joined(parts), typing)
   var reworded = copy parts, count = 0

@@ -1,19 +1,19 @@
 import ./editor {
-  Editor, after, alt, backspace, ctrl, ctrl_shift, delete, down, end, escape, home, left, pasted,
-  right, shift, split_speech, up,
+  Editor, after, alt, backspace, ctrl, ctrl_shift, delete, down, end, escape, find, home, left,
+  pasted, rename_to, right, shift, split_speech, up,
 }
 import ./printing
 import ./recognize
 import ./scenes
 
-// Script C, with these as its speakers' lines.
+// A script that also mentions Mara and Jon in action, in speech and in another character's name.
 fn script_with(first: Str, second: Str, voice: Str, last: Str) -> Text {
   "INT. BAR - NIGHT / Mara waits. / {first} / You are late, Jon. / {second} / Sorry, Mara. / "
     + "{voice} (V.O.) / He always is. /  / EXT. PIER - DAWN / MARA'S MOTHER / Come home. / "
     + "[speaker] {last} / No."
 }
 
-const script_c = script_with("MARA", "JON", "mara", "Mara")
+const with_mara = script_with("MARA", "JON", "mara", "Mara")
 const with_anna = script_with("ANNA", "JON", "ANNA", "ANNA")
 
 fn to_line(line: Size) -> Text { ctrl(home) + down.repeat(line) }
@@ -21,15 +21,13 @@ fn to_line(line: Size) -> Text { ctrl(home) + down.repeat(line) }
 const to_jon = to_line(4)
 const to_voice = to_line(6)
 
-fn rename_to(name: Str) -> Text { "{ctrl("r")}{name}\r" }
-
 // Returns the rows that have anything in them, without their margins.
 fn trimmed_rows(text: Str) -> Text {
   text.lines().map(row => copy row.trim()).filter(row => not row.is_empty()).join(" / ")
 }
 
 test "Ctrl-R renames a character in the whole script, in any case and with any extension" {
-  var editor = after(script_c, to_voice + ctrl("r"))
+  var editor = after(with_mara, to_voice + ctrl("r"))
   expect editor.bottom_row() == "Rename MARA to:"
   editor.press("ANNA\r")
   expect editor.bottom_row() == "Renamed 3 lines."
@@ -41,14 +39,14 @@ test "Ctrl-R renames a character in the whole script, in any case and with any e
 }
 
 test "one undo takes back the whole rename, and one redo makes it again" {
-  var editor = after(script_c, to_voice + rename_to("ANNA") + ctrl("z"))
-  expect editor.file() == script_c and editor.caret() == (6, 0)
+  var editor = after(with_mara, to_voice + rename_to("ANNA") + ctrl("z"))
+  expect editor.file() == with_mara and editor.caret() == (6, 0)
   editor.press(ctrl("y"))
   expect editor.file() == with_anna and editor.caret() == (6, 11)
 }
 
 test "taking another character's name makes the two one" {
-  var editor = after(script_c, to_jon + rename_to("MARA"))
+  var editor = after(with_mara, to_jon + rename_to("MARA"))
   expect editor.bottom_row() == "Renamed 1 line."
   expect editor.file() == script_with("MARA", "MARA", "mara", "Mara")
   editor.press(ctrl("o"))
@@ -56,24 +54,24 @@ test "taking another character's name makes the two one" {
 }
 
 test "a name is saved as it was typed, and the same name again leaves nothing to undo" {
-  var editor = after(script_c, to_jon + rename_to(" McCOY "))
+  var editor = after(with_mara, to_jon + rename_to(" McCOY "))
   expect editor.file() == script_with("MARA", "McCOY", "mara", "Mara")
   expect editor.frame.text().contains("MCCOY")
   editor.press(each("", home) + rename_to("McCOY"))
   expect editor.bottom_row() == "Renamed 0 lines." and editor.caret() == (4, 5)
   editor.press(ctrl("z"))
-  expect editor.file() == script_c
+  expect editor.file() == with_mara
 }
 
 test "only reworded lines are counted, and a rename of none keeps what there is to redo" {
-  var editor = after(script_c, to_voice + rename_to("MARA"))
+  var editor = after(with_mara, to_voice + rename_to("MARA"))
   expect editor.bottom_row() == "Renamed 2 lines."
   editor.press(ctrl("z") + to_jon + rename_to("JON") + ctrl("y"))
   expect editor.file() == script_with("MARA", "JON", "MARA", "MARA")
 }
 
 test "on any other line, Ctrl-R only shows a message" {
-  script = "{script_c} / (low) / [speaker] "
+  script = "{with_mara} / (low) / [speaker] "
   var editor = after(script, to_line(each(0, 1, 3, 8, 14, 15)) + shift(end))
   selected = editor.highlighted()
   editor.press(ctrl("r"))
@@ -83,14 +81,14 @@ test "on any other line, Ctrl-R only shows a message" {
 
 test "Esc or a blank name cancels, and a name with a parenthesis is refused" {
   refusal = "Not renamed: a name can't have a parenthesis in it."
-  help = Editor(script_c).bottom_row()
-  var editor = after(script_c, to_jon)
+  help = Editor(with_mara).bottom_row()
+  var editor = after(with_mara, to_jon)
   for keys in ["TOM{escape}", "   \r", "TOM (O.S.)\r", "\r", "\u{a0}\r", "TOM(\r", "TOM)\r"] {
     editor.press(ctrl("r"))
     expect editor.bottom_row() == "Rename JON to:"
     editor.press(keys)
     expect editor.bottom_row() == if keys.has('(') or keys.has(')') { refusal } else { help }
-    expect editor.file() == script_c and editor.app.document.revision == 0
+    expect editor.file() == with_mara and editor.app.document.revision == 0
     expect editor.app.prompt is none and editor.caret() == (4, 0)
   }
 }
@@ -105,25 +103,25 @@ test "a split speech goes on under the new name, on the screen and in print" {
 }
 
 test "Ctrl-R drops the selection, and goes by the caret's line" {
-  var editor = after(script_c, to_voice + shift(up).repeat(2) + ctrl("r"))
+  var editor = after(with_mara, to_voice + shift(up).repeat(2) + ctrl("r"))
   expect editor.bottom_row() == "Rename JON to:" and editor.highlighted().is_empty()
   editor.press(escape)
   expect editor.highlighted().is_empty() and editor.caret() == (4, 0)
 }
 
 test "the prompt is edited as the one for finding is, and leaves the last search alone" {
-  var editor = after(script_c, "{ctrl("f")}pier\r" + ctrl("c") + to_jon + ctrl("r"))
+  var editor = after(with_mara, find("pier") + ctrl("c") + to_jon + ctrl("r"))
   editor.press("{backspace}東e\u{301}{backspace}" + ctrl("v") + pasted("A\rB\r"))
   editor.press(each(left, shift(up), delete, "\t", alt(2), ctrl(each("f", "g", "o", "r", "z"))))
   expect editor.bottom_row() == "Rename JON to: 東PIERA B" and editor.frame.cursor == (25, 23)
-  expect editor.file() == script_c
+  expect editor.file() == with_mara
   editor.press("\r" + ctrl("g"))
   expect editor.file() == script_with("MARA", "東PIERA B", "mara", "Mara")
   expect editor.highlighted() == ["PIER"] and editor.caret() == (9, 9)
 }
 
 test "Ctrl-R does nothing while the scene list or the prompt for finding is open" {
-  var editor = after(script_c, to_jon + shift(right) + each(ctrl("o"), ctrl("f") + "go"))
+  var editor = after(with_mara, to_jon + shift(right) + each(ctrl("o"), ctrl("f") + "go"))
   before = editor.frame.runs()
   editor.press(ctrl("r"))
   expect editor.frame.runs() == before
@@ -140,7 +138,7 @@ test "a long or wide name leaves room in the prompt for the new one" {
 }
 
 test "nothing is suggested after a rename, its undo or its redo" {
-  var editor = after(script_c, to_line(2) + end + "{backspace}A")
+  var editor = after(with_mara, to_line(2) + end + "{backspace}A")
   expect editor.bottom_row().starts_with("Tab: MARA'S MOTHER")
   for keys in [rename_to("MAR"), ctrl("z"), ctrl("y")] {
     editor.press(keys)
@@ -149,7 +147,7 @@ test "nothing is suggested after a rename, its undo or its redo" {
 }
 
 test "a rename is a step of its own, between the letters that are typed before and after it" {
-  var editor = after(script_c, to_jon + end + "A" + rename_to("Tom") + "m")
+  var editor = after(with_mara, to_jon + end + "A" + rename_to("Tom") + "m")
   for name in ["[speaker] Tomm", "[speaker] Tom", "JONA", "JON"] {
     expect editor.file() == script_with("MARA", name, "mara", "Mara")
     editor.press(ctrl("z"))
@@ -157,43 +155,41 @@ test "a rename is a step of its own, between the letters that are typed before a
 }
 
 test "a name that has no speech yet is renamed while it's shown as a speaker" {
-  var editor = after(script_c, "\r\rMARA" + rename_to("ANNA"))
+  var editor = after(with_mara, "\r\rMARA" + rename_to("ANNA"))
   expect editor.bottom_row() == "Renamed 4 lines." and editor.file() == "{with_anna} /  / ANNA"
   expect editor.frame.text().contains("Speaker")
   editor.press(ctrl_shift(left) + ctrl("r"))
   expect editor.app.prompt is none
 }
 
-// Script R, with these as its speakers' lines.
-fn script_r(mara: Str, jon: Str) -> Text {
+// A script in which one character speaks three times, in two scenes, and the other once.
+fn three_speeches(mara: Str, jon: Str) -> Text {
   "INT. BAR - NIGHT /  / {mara} / Hello. /  / {jon} / Hi. /  / {mara} / You are late. /  / "
     + "EXT. PIER - DAWN /  / {mara} / Come home."
 }
 
-fn find(text: Str) -> Text { "{ctrl("f")}{text}\r" }
-
 test "a renamed character keeps her other speeches when her first is cut" {
-  var editor = after(script_r("MARA", "JON"), find("MARA") + rename_to("Anna"))
+  var editor = after(three_speeches("MARA", "JON"), find("MARA") + rename_to("Anna"))
   expect editor.bottom_row() == "Renamed 3 lines."
   renamed = editor.file()
   editor.press(home + ctrl_shift(right).repeat(2) + ctrl("x"))
   expect scenes.report(editor.app.layout.elements)
     == "1. INT. BAR - NIGHT\n   JON, ANNA\n2. EXT. PIER - DAWN\n   ANNA\n"
-  expect renamed == script_r("[speaker] Anna", "JON")
+  expect renamed == three_speeches("[speaker] Anna", "JON")
   editor.press(ctrl("z").repeat(2))
-  expect editor.file() == script_r("MARA", "JON")
+  expect editor.file() == three_speeches("MARA", "JON")
 }
 
 test "a name in capitals needs no choice" {
   name = each("ANNA", "McCOY")
-  editor = after(script_r("MARA", "JON"), find("MARA") + rename_to(name))
-  expect editor.file() == script_r(name, "JON")
+  editor = after(three_speeches("MARA", "JON"), find("MARA") + rename_to(name))
+  expect editor.file() == three_speeches(name, "JON")
 }
 
 test "a name in small letters gets a choice even if it's known, and only where it's written" {
-  editor = after(script_r("MARA", "JON"), find("JON") + rename_to("Mara"))
+  editor = after(three_speeches("MARA", "JON"), find("JON") + rename_to("Mara"))
   expect editor.bottom_row() == "Renamed 1 line."
-  expect editor.file() == script_r("MARA", "[speaker] Mara")
+  expect editor.file() == three_speeches("MARA", "[speaker] Mara")
 }
 
 test "a large count has no commas" {
@@ -223,7 +219,7 @@ test "after any keys, a rename keeps the types on the screen, and is one step fo
     ctrl("z"),
   ]
   names = ["ANNA", "MARA", "jon", "int. hall", "No."]
-  var editor = after(script_c, to_jon)
+  var editor = after(with_mara, to_jon)
   for (key, name) in choices {
     editor.press(keys[key % keys.size] + ctrl("r"))
     if editor.app.prompt is none { continue }

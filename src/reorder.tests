@@ -7,7 +7,8 @@ const stock: List<Text> = [
   "[heading] ",
 ]
 
-// The ticket's rule, done slowly: recognize everything again after each choice.
+// Swaps two scenes slowly. From the top, it recognizes everything again, and a line that changed
+// type gets its old one as a choice.
 fn model(lines: [Line], swap: Swap) -> List<Line> {
   var order = List.filled_by(lines.size, index => index)
   for _ in swap.upper..swap.lower { order.insert(swap.end - 1, order.remove(swap.upper)) }

@@ -1,6 +1,6 @@
 import ./editor {
   after, alt, backspace, ctrl, ctrl_shift, delete, down, end, escape, home, left, page_down,
-  page_up, pasted, right, script_a, script_b, shift, split_speech, up,
+  page_up, pasted, right, shift, split_speech, two_choices, two_scenes, up,
 }
 
 test "Shift with any motion key selects from where the caret was to where that key goes" {
@@ -13,15 +13,15 @@ test "Shift with any motion key selects from where the caret was to where that k
   }
 
   to_middle = ctrl(left).repeat(11) + right
-  (from, to) = (after(script_a, to_middle), after(script_a, to_middle + plain.repeat(2)))
-  selected = after(script_a, to_middle + shifted.repeat(2))
+  (from, to) = (after(two_scenes, to_middle), after(two_scenes, to_middle + plain.repeat(2)))
+  selected = after(two_scenes, to_middle + shifted.repeat(2))
   expect selected.caret() == to.caret() and to.highlighted().is_empty()
   expect selected.app.document.selection() is some(span)
     and [span.start, span.end] == [from.app.document.caret, to.app.document.caret].sorted()
 }
 
 test "a selection is highlighted as it grows, shrinks and turns round" {
-  var editor = after(script_a, ctrl_shift(left))
+  var editor = after(two_scenes, ctrl_shift(left))
   expect editor.highlighted() == ["late."]
   editor.press(ctrl(left) + right + shift(right).repeat(2))
   expect editor.highlighted() == ["oo"]
@@ -32,10 +32,10 @@ test "a selection is highlighted as it grows, shrinks and turns round" {
 }
 
 test "Ctrl-A highlights every line and line end, and moves nothing on the screen" {
-  editor = after(script_a, up + ctrl("a"))
+  editor = after(two_scenes, up + ctrl("a"))
   expect editor.highlighted().join("/")
     == "INT. BAR - NIGHT /MARA /You are late. /BANG /Glass falls. / /EXT. PIER - DAWN /MARA /Too late."
-  expect editor.frame.text() == after(script_a, "").frame.text()
+  expect editor.frame.text() == after(two_scenes, "").frame.text()
 }
 
 test "a highlight keeps its place after wide characters and spaces that aren't shown" {
@@ -53,7 +53,7 @@ test "Esc drops the selection, and so does another key, which then acts at the c
   key = each(escape, left, right, up, ctrl(end), "\t", alt(2), ctrl("t"), ctrl("z"), ctrl("o"))
   motion = each(left, home)
   (selected, plain) =
-    (after(script_a, ctrl_shift(motion) + key), after(script_a, ctrl(motion) + key))
+    (after(two_scenes, ctrl_shift(motion) + key), after(two_scenes, ctrl(motion) + key))
   expect selected.app.document.selection() is none and selected.frame.runs() == plain.frame.runs()
   expect selected.file() == plain.file() and selected.caret() == plain.caret()
 }
@@ -66,20 +66,20 @@ test "Shift-Up keeps its column across a short row, even after Esc" {
 }
 
 test "nothing is suggested while there's a selection" {
-  var editor = after(script_a, "\r\rM")
+  var editor = after(two_scenes, "\r\rM")
   expect editor.bottom_row() == "Tab: MARA"
   editor.press(each(ctrl("a"), shift(left)))
   expect not editor.bottom_row().contains("Tab")
   editor.press("\t")
-  expect editor.file() == "{script_a} /  / M"
+  expect editor.file() == "{two_scenes} /  / M"
 }
 
 test "a word that's typed over a selection is undone with it, in one step" {
-  var editor = after(script_a, ctrl_shift(left) + "soon.")
-  expect editor.file() == script_a.replace("Too late.", "Too soon.")
+  var editor = after(two_scenes, ctrl_shift(left) + "soon.")
+  expect editor.file() == two_scenes.replace("Too late.", "Too soon.")
   expect editor.highlighted().is_empty()
   editor.press(ctrl("z"))
-  expect editor.file() == script_a
+  expect editor.file() == two_scenes
   editor.press(ctrl("y"))
   expect editor.file().ends_with("Too soon.")
 }
@@ -90,22 +90,22 @@ test "Enter or a paste replaces the selection, and Backspace or Delete removes i
 }
 
 test "a removal within one line keeps its choice, even if no text is left" {
-  expect after(script_b, shift(home) + delete).file() == "[action] One two / [speech] "
+  expect after(two_choices, shift(home) + delete).file() == "[action] One two / [speech] "
 }
 
 test "across lines, a line with no text left loses its choice" {
-  expect after(script_b, ctrl(left) + ctrl_shift(home) + delete).file() == "[speech] four"
-  expect after(script_b, ctrl_shift(left).repeat(3) + delete).file() == "[action] One "
-  expect after(script_b, ctrl("a") + delete).file() == ""
+  expect after(two_choices, ctrl(left) + ctrl_shift(home) + delete).file() == "[speech] four"
+  expect after(two_choices, ctrl_shift(left).repeat(3) + delete).file() == "[action] One "
+  expect after(two_choices, ctrl("a") + delete).file() == ""
   expect after("[action]  One / Two", left + ctrl_shift(left).repeat(2) + delete).file() == " o"
 }
 
 test "a removal or replacement that would put two choices in one line changes nothing" {
-  var editor = after(script_b, ctrl(home) + ctrl(right) + ctrl_shift(right).repeat(2))
+  var editor = after(two_choices, ctrl(home) + ctrl(right) + ctrl_shift(right).repeat(2))
   for key in [delete, backspace, "x", pasted("ab")] {
     editor.press(key)
     expect editor.bottom_row().starts_with("Not joined")
-    expect editor.file() == script_b and editor.highlighted() == ["two ", "three "]
+    expect editor.file() == two_choices and editor.highlighted() == ["two ", "three "]
   }
 }
 

@@ -1,5 +1,5 @@
 // Who speaks, as a script is typed or opened.
-import ./editor { Editor, after, alt, ctrl, left }
+import ./editor { Editor, after, alt, ctrl, find, left, rename_to }
 import ./printing
 import ./recognize
 import ./scenes
@@ -36,7 +36,7 @@ test "a name under a direction is a speaker while it's being typed, and isn't su
 test "someone who only nods isn't listed, and the name under the nod is renamed" {
   var editor = Editor("INT. BAR - DAY / JON / Well? / MARA / (nods) / JON (O.S.) / Good.")
   expect editor.report() == "1. INT. BAR - DAY\n   JON\n"
-  editor.press("{ctrl("f")}JON\r{ctrl("r")}TOM\r")
+  editor.press(find("JON") + rename_to("TOM"))
   expect editor.bottom_row() == "Renamed 2 lines."
   expect editor.file() == "INT. BAR - DAY / TOM / Well? / MARA / (nods) / TOM (O.S.) / Good."
 }
