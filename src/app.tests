@@ -1,3 +1,4 @@
+import ./editor { Editor }
 import ./samples
 
 // Few enough commands that every short run of them can be tried.
@@ -68,16 +69,8 @@ test "any one change can be undone, and then redone" {
   after_every_run(app_at(Line { text: "QU", chosen: :speaker }), 3, (before, command, after) => {
     if command is :undo | :redo or after.document.lines == before.document.lines { return }
 
-    var app = copy after
-    app.run(:undo)
-
     // A letter goes back with the rest of its word.
-    if command != :insert("a") {
-      expect app.document.lines == before.document.lines
-      expect app.document.caret == before.document.caret
-    }
-
-    app.run(:redo)
-    expect app.document.lines == after.document.lines and app.document.caret == after.document.caret
+    var editor = Editor.showing(after)
+    editor.expect_undo_and_redo(if command == :insert("a") { none } else { before.document })
   })
 }

@@ -2,6 +2,7 @@
 import extra/term_ui as ui
 import extra/tui { Frame }
 import ./app { App }
+import ./document { Document }
 import ./samples
 import ./view
 
@@ -56,12 +57,11 @@ pub fn split_speech() -> Text {
 pub data Editor { app: App, session: ui.Session, frame: Frame }
 
 pub fn Editor.new(script: Str, size: (Int, Int) = (80, 24)) -> Editor {
-  var editor = Editor {
-    app: App(samples.from_slashed(script)),
-    session: ui.Session.new(size),
-    frame: Frame.new(size),
-  }
+  Editor.showing(App(samples.from_slashed(script)), size)
+}
 
+pub fn Editor.showing(take app: App, size: (Int, Int) = (80, 24)) -> Editor {
+  var editor = Editor { app, session: ui.Session.new(size), frame: Frame.new(size) }
   editor.press("")
   editor
 }
@@ -91,3 +91,16 @@ pub fn Editor.highlighted(self) -> List<Text> {
 }
 
 pub fn Editor.bottom_row(self) -> Text { @frame.text().lines()[@frame.rows - 1].trim() }
+
+// Expects one undo to put back the lines and the caret of `before`, if that's given, and then one
+// redo to put back those that the editor has now.
+pub fn Editor.expect_undo_and_redo(edit self, before: Document?) {
+  changed = copy @app.document
+  @press(ctrl("z"))
+  if before is some(earlier) {
+    expect @app.document.lines == earlier.lines and @app.document.caret == earlier.caret
+  }
+
+  @press(ctrl("y"))
+  expect @app.document.lines == changed.lines and @app.document.caret == changed.caret
+}

@@ -91,12 +91,6 @@ test "in any mix of moves, cuts and pastes, each is one step for undo and redo" 
   for choice in choices {
     before = copy editor.app.document
     editor.press(keys[choice % keys.size])
-    if editor.app.document.revision == before.revision { continue }
-
-    changed = copy editor.app.document
-    editor.press(ctrl("z"))
-    expect editor.app.document.lines == before.lines and editor.app.document.caret == before.caret
-    editor.press(ctrl("y"))
-    expect editor.app.document.lines == changed.lines and editor.app.document.caret == changed.caret
+    if editor.app.document.revision != before.revision { editor.expect_undo_and_redo(before) }
   }
 }

@@ -226,21 +226,15 @@ test "after any keys, a rename keeps the types on the screen, and is one step fo
 
     before = copy editor.app
     editor.press(names[name % names.size] + "\r")
-    renamed = copy editor.app.document
     expect editor.bottom_row().starts_with("Renamed")
     for index, was in before.layout.elements {
       expect was.is_blank() or editor.app.layout.elements[index].kind == was.kind
     }
 
-    if renamed.lines == before.document.lines {
-      expect renamed.revision == before.document.revision
-      continue
-    }
-
-    for (step, expected) in [("z", before.document), ("y", renamed)] {
-      editor.press(ctrl(step))
-      expect editor.app.document.lines == expected.lines
-      expect editor.app.document.caret == expected.caret
+    if editor.app.document.lines == before.document.lines {
+      expect editor.app.document.revision == before.document.revision
+    } else {
+      editor.expect_undo_and_redo(before.document)
     }
   }
 }
