@@ -90,6 +90,8 @@ pub fn Editor.highlighted(self) -> List<Text> {
     .filter(text => not text.is_empty() and not text.contains("play.txt"))
 }
 
+pub fn Editor.status_bar(self) -> Text { @frame.text().lines()[@frame.rows - 2].trim() }
+
 pub fn Editor.bottom_row(self) -> Text { @frame.text().lines()[@frame.rows - 1].trim() }
 
 // Expects one undo to put back the lines and the caret of `before`, if that's given, and then one

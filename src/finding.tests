@@ -45,6 +45,15 @@ test "other keys do nothing at the prompt" {
   expect editor.frame.runs() == before and editor.file() == "{two_scenes} /  / M"
 }
 
+test "an editor's key that does nothing at the prompt still takes a message away" {
+  var editor = after(two_scenes, ctrl("f"))
+  editor.app.notice = "Not saved"
+  editor.press(ctrl("b"))
+  expect editor.frame.text().contains("Not saved")
+  editor.press(each(left, "\t", ctrl("z")))
+  expect not editor.frame.text().contains("Not saved") and editor.bottom_row() == "Find:"
+}
+
 test "Esc, or Enter with no text, cancels and keeps the last search" {
   var editor = after(two_scenes, find("late") + ctrl("f") + each("\r", "mara{escape}"))
   expect editor.bottom_row().ends_with("quit")

@@ -254,6 +254,18 @@ test "a private script's copy is private, and its exports are like any new file"
   })
 }
 
+test "a script that's removed while it's open is written again like any new file" with scenarios {
+  scenarios.run(main, autostart: false, () => {
+    write_file("play.txt", "Rain\n")
+    set_mode("play.txt", 0o600)
+    editor = open_editor()
+    scenarios.remove_file("play.txt")
+    press(editor, " falls.", "Rain falls.")
+    expect quit(editor) == 0 and read_file("play.copy-1.txt") is none
+    expect read_file("play.txt") == "Rain falls.\n" and mode_of("play.txt") == 0o644
+  })
+}
+
 test "a save that fails is shown, and tried again" with scenarios {
   scenarios.run(main, autostart: false, () => {
     editor = open_editor()

@@ -23,6 +23,15 @@ test "a split speech is marked on both pages" {
   ]
 }
 
+test "a speech doesn't break after a known title, but can after any other" {
+  (title, last_row) = each(("Dr.", "Go home now."), ("Fr.", "Go home now. Ask for Fr."))
+  speech = "Go home now. Ask for {title} Brown when you get there, "
+    + "and tell them that nobody is coming for us tonight or tomorrow."
+  output = print_script(samples.elements("Rain.\n".repeat(49) + "\nMARA\n{speech}"))
+  expect output.cut('\x0c').0.lines().last_items(2).map(row => copy row.trim())
+    == [last_row, "(MORE)"]
+}
+
 expect continued_row("mara (cont'd) (v.o.)").trim() == "MARA (V.O.) (CONT'D)"
 expect continued_row("").trim() == "(CONT'D)"
 expect continued_row("N".repeat(70)) == "N".repeat(50) + "… (CONT'D)"

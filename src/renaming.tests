@@ -1,6 +1,6 @@
 import ./editor {
   Editor, after, alt, backspace, ctrl, ctrl_shift, delete, down, end, escape, find, home, left,
-  pasted, rename_to, right, shift, split_speech, up,
+  pasted, rename_to, right, shift, shift_tab, split_speech, up,
 }
 import ./printing
 import ./recognize
@@ -120,6 +120,13 @@ test "the prompt is edited as the one for finding is, and leaves the last search
   expect editor.highlighted() == ["PIER"] and editor.caret() == (9, 9)
 }
 
+test "at the prompt, Ctrl-H is Backspace and Ctrl-J is Enter, but a pasted line break isn't" {
+  var editor = after("MARA / Go.", ctrl(home) + ctrl("r") + "ANNX" + ctrl("h") + "A" + pasted("\n"))
+  expect editor.bottom_row() == "Rename MARA to: ANNA"
+  editor.press(ctrl("j"))
+  expect editor.bottom_row() == "Renamed 1 line." and editor.file() == "ANNA / Go."
+}
+
 test "Ctrl-R does nothing while the scene list or the prompt for finding is open" {
   var editor = after(with_mara, to_jon + shift(right) + each(ctrl("o"), ctrl("f") + "go"))
   before = editor.frame.runs()
@@ -160,6 +167,37 @@ test "a name that has no speech yet is renamed while it's shown as a speaker" {
   expect editor.frame.text().contains("Speaker")
   editor.press(ctrl_shift(left) + ctrl("r"))
   expect editor.app.prompt is none
+}
+
+const typed_name = "MARA\rGo.\r\rMARA"
+
+test "a name with no speech yet is still a speaker after a rename, but not after its undo or redo" {
+  var editor = after("", typed_name + rename_to("ANNA"))
+  expect editor.bottom_row() == "Renamed 2 lines." and editor.status_bar().starts_with("Speaker")
+  for key in [ctrl("z"), ctrl("y")] {
+    editor.press(key)
+    expect editor.status_bar().starts_with("Action")
+  }
+
+  expect editor.file() == "ANNA / Go. /  / ANNA"
+}
+
+test "after a rename, typing stops at an editing key that changes nothing, unless it has gone on" {
+  key = each("\t", shift_tab, delete, ctrl("y"))
+  (keys, kind) = each(
+    (rename_to("ANNA"), "Action"),
+    (rename_to("ANNA") + rename_to("ANNA"), "Action"),
+    (rename_to("ANNA") + "S", "Speaker"),
+    (rename_to("MARA"), "Speaker"),
+  )
+  expect after("", typed_name + keys + key).status_bar().starts_with(kind)
+}
+
+test "after a rename of no lines, an editing key that changes nothing brings back the suggestions" {
+  var editor = after("MARA / Go. /  / ", "MAR" + rename_to("MAR"))
+  expect editor.bottom_row() == "Renamed 0 lines." and editor.app.suggestions.is_empty()
+  editor.press(each("\t", shift_tab, delete, ctrl("y")))
+  expect editor.bottom_row() == "Tab: MARA"
 }
 
 // A script in which one character speaks three times, in two scenes, and the other once.

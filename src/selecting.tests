@@ -1,6 +1,6 @@
 import ./editor {
   after, alt, backspace, ctrl, ctrl_shift, delete, down, end, escape, home, left, page_down,
-  page_up, pasted, right, shift, split_speech, two_choices, two_scenes, up,
+  page_up, pasted, right, shift, shift_tab, split_speech, two_choices, two_scenes, up,
 }
 
 test "Shift with any motion key selects from where the caret was to where that key goes" {
@@ -56,6 +56,18 @@ test "Esc drops the selection, and so does another key, which then acts at the c
     (after(two_scenes, ctrl_shift(motion) + key), after(two_scenes, ctrl(motion) + key))
   expect selected.app.document.selection() is none and selected.frame.runs() == plain.frame.runs()
   expect selected.file() == plain.file() and selected.caret() == plain.caret()
+}
+
+test "Shift-Tab with nothing to offer drops the selection" {
+  var editor = after("Too late.", shift(home) + shift_tab)
+  expect editor.highlighted().is_empty() and editor.file() == "Too late."
+  editor.press("Go. ")
+  expect editor.file() == "Go. Too late."
+}
+
+test "copying doesn't lose the column that Up keeps to" {
+  editor = after("Rain falls hard. / Go. / Wind blows", shift(up) + ctrl("c") + up + "X")
+  expect editor.file() == "Rain fallsX hard. / Go. / Wind blows"
 }
 
 test "Shift-Up keeps its column across a short row, even after Esc" {

@@ -33,6 +33,21 @@ test "a name under a direction is a speaker while it's being typed, and isn't su
   }
 }
 
+test "a name is suggested under a direction once the line is chosen as a speaker's" {
+  var editor = typed("JON / Well? / MARA / (nods) / J")
+  expect editor.app.suggestions.is_empty()
+  editor.press(alt(3))
+  expect editor.bottom_row() == "Tab: JON"
+  editor.press("\t\rGood.")
+  expect editor.file().ends_with("(nods) / [speaker] JON / Good.")
+}
+
+test "a numbered heading with a line under it is taken for a name, unless it's chosen" {
+  script = "12 INT. B - DAY / Rain."
+  expect Editor(script).report() == "Before the first scene\n   12 INT. B - DAY\n"
+  expect Editor("[heading] {script}").report() == "1. 12 INT. B - DAY\n   (nobody speaks)\n"
+}
+
 test "someone who only nods isn't listed, and the name under the nod is renamed" {
   var editor = Editor("INT. BAR - DAY / JON / Well? / MARA / (nods) / JON (O.S.) / Good.")
   expect editor.report() == "1. INT. BAR - DAY\n   JON\n"
