@@ -45,6 +45,16 @@ pub type Command =
   | undo
   | redo
 
+// While the prompt is open, the keys give these instead.
+pub type PromptCommand =
+  | insert(Text)
+  | paste(List<Line>)
+  | paste_clipboard
+  | delete_backward
+  | accept
+  | cancel
+  | ignore  // a key that only works on the script
+
 pub data SceneList { scenes: List<Scene>, selected: Size }
 
 pub type Question = find | rename(character: Text)
@@ -277,9 +287,8 @@ fn App.rename_character(edit self, character: Str, name: Str) {
   @notice = if renamed.count == 1 { "Renamed 1 line." } else { "Renamed {renamed.count} lines." }
 }
 
-// While the prompt is open, commands come here in place of `run`.
-pub fn App.run_in_prompt(edit self, command: Command) {
-  spec enters_name = command == :insert("\n") and (old @prompt)?.question is some(:rename(_))
+pub fn App.run_in_prompt(edit self, command: PromptCommand) {
+  spec enters_name = command is :accept and (old @prompt)?.question is some(:rename(_))
   claim if not enters_name { @document.revision == old @document.revision }
   claim if @document.revision != old @document.revision {
     @document.undoes_to(old @document)
@@ -296,14 +305,15 @@ pub fn App.run_in_prompt(edit self, command: Command) {
   var prompt = @prompt.take() else return
   @notice.clear()
   match command {
-    :deselect => return
-    :insert("\n") => return @answer(prompt)
     :insert(typed) => prompt.text.add(typed)
     :paste(pieces) => prompt.text.add(passage.in_one_line(pieces))
     :paste_clipboard => prompt.text.add(passage.in_one_line(@clipboard.value))
-    :delete_backward if not prompt.text.is_empty() =>
+    :delete_backward => if not prompt.text.is_empty() {
       prompt.text.truncate(unicode.grapheme_start(prompt.text, prompt.text.size - 1))
-    else => {}
+    }
+    :accept => return @answer(prompt)
+    :cancel => return
+    :ignore => {}
   }
 
   @prompt = prompt

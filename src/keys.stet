@@ -1,6 +1,6 @@
 // What each key does.
 import extra/tui { Event, Key, Mods }
-import ./app { Command, Motion }
+import ./app { Command, Motion, PromptCommand }
 import ./passage
 
 // `screenful` is how many rows Page Up and Page Down move.
@@ -13,6 +13,19 @@ pub fn command_for(event: Event, screenful: Size) -> Command? {
     }
     :paste(text) => :paste(passage.plain(text))
     else => none
+  }
+}
+
+// The prompt takes the script's other keys too, or Ctrl-C would quit and Ctrl-Z would suspend.
+pub fn prompt_command_for(event: Event) -> PromptCommand? {
+  match event {
+    :key(:char(character), :plain) => :insert("{character}")
+    :key(:enter, :plain) | :key(:char('j'), :ctrl) => :accept
+    :key(:escape, :plain) => :cancel
+    :key(:backspace, :plain) | :key(:char('h'), :ctrl) => :delete_backward
+    :key(:char('v'), :ctrl) => :paste_clipboard
+    :paste(text) => :paste(passage.plain(text))
+    else => if command_for(event, screenful: 0) is none { none } else { :ignore }
   }
 }
 

@@ -14,8 +14,12 @@ pub fn show(edit app: App, file_name: Str, is_saved: Bool) {
   ui.with_size((_, height) => {
     ui.canvas((edit frame) => draw_script(edit frame, app))
     ui.on_event(event => {
-      command = keys.command_for(event, height) else return false
-      if app.prompt is none { app.run(command) } else { app.run_in_prompt(command) }
+      if app.prompt is none {
+        app.run(keys.command_for(event, height) else return false)
+      } else {
+        app.run_in_prompt(keys.prompt_command_for(event) else return false)
+      }
+
       true
     })
   })
