@@ -1,9 +1,8 @@
 // The editor's state, and what the writer can do to it. There are no ports here.
 import unicode
+import ./display { Display }
 import ./document { Document }
-import ./layout { Layout }
 import ./passage
-import ./recognize
 import ./rename
 import ./reorder { Direction }
 import ./scenes { Scene }
@@ -64,12 +63,7 @@ pub data Prompt { question: Question, text: Text = "" }
 
 pub type App {
   pub readonly document: Document,
-  // It's frozen because the event loop copies the App for each key.
-  pub readonly layout: Frozen<Layout>,
-  // The first is the one that Tab accepts. There are none unless the writer is typing.
-  pub readonly suggestions: List<Suggestion> = [],
-  // Whether the layout allows for a line that's still being typed. If not, it's the printed one.
-  pub readonly is_typing: Bool = false,
+  pub readonly display: Display,
   // This is none unless the list is open.
   pub scene_list: SceneList? = none,
   // A message for the writer, which is shown until their next command.
@@ -83,38 +77,35 @@ pub type App {
   goal_column: Int? = none,
 }
   // The layout is never out of date.
-  claim @layout.value == Layout(@document.lines, typed_line(@document, @is_typing))
-  claim @layout.elements == recognize.elements(@document.lines, typed_line(@document, @is_typing))
-  // Nothing is suggested while there's a selection.
-  claim if @is_typing { @document.selection() is none } else { @suggestions.is_empty() }
+  claim @display.is_of(@document.lines)
+  // Only the caret's line is typed, and never with a selection, so nothing is suggested for one.
+  claim if @display.typed_line is some(line) {
+    line == @document.caret.line and @document.selection() is none
+  }
   claim every method {
     @document.revision > old @document.revision
       or (@document.revision == old @document.revision and @document.lines == old @document.lines)
   }
-
-spec fn typed_line(edited: Document, is_typing: Bool) -> Size? {
-  if is_typing { edited.caret.line } else { none }
-}
 
 spec fn is_unchanged(before: App, after: App) -> Bool {
   identical(after.document, before.document) and after.clipboard.value == before.clipboard.value
 }
 
 pub fn App.new(take lines: List<Line>) -> App {
-  claim not result.is_typing
+  claim result.display.typed_line is none
 
   document = Document(lines)
   App {
-    layout: Frozen.of(Layout(document.lines, none)),
+    display: Display.as_printed(document.lines),
     document,
     clipboard: Frozen.of(passage.plain("")),
   }
 }
 
 pub fn App.run(edit self, command: Command) {
-  claim if command is :move(_) { not @is_typing }
-  claim if @is_typing {
-    old @is_typing or @document.revision > old @document.revision
+  claim if command is :move(_) { @display.typed_line is none }
+  claim if @display.typed_line is not none {
+    old @display.typed_line is not none or @document.revision > old @document.revision
   }
 
   claim if command is :move(_) | :next_suggestion { @document.lines == old @document.lines }
@@ -186,7 +177,7 @@ pub fn App.run(edit self, command: Command) {
     :copy_selection => @copy_selection()
     :paste_clipboard => @paste(copy @clipboard.value)
     :paste(pieces) => @paste(pieces)
-    :next_suggestion if not @suggestions.is_empty() => @suggestions.push(@suggestions.remove(0))
+    :next_suggestion if not @display.suggestions.is_empty() => @display.next_suggestion()
     else => @go_on_typing(command)
   }
 }
@@ -256,7 +247,7 @@ fn App.find_next(edit self) {
 }
 
 fn App.ask_for_name(edit self) {
-  character = rename.character_of(@layout.elements[@document.caret.line]) else {
+  character = rename.character_of(@display.layout.elements[@document.caret.line]) else {
     @notice = "To rename a character, put the caret on a speaker's line."
     return
   }
@@ -272,18 +263,16 @@ fn App.rename_character(edit self, character: Str, name: Str) {
   }
 
   line = @document.caret.line
-  typing: Size? = if @is_typing { line } else { none }
-  renamed = rename.rename_character(@document.lines, typing, character, name)
+  renamed = rename.rename_character(@document.lines, @display.typed_line, character, name)
   caret = Position { line, offset: renamed.lines[line].text.size }
   if renamed.count == 0 {
     @document.move_to(caret)
+    @display.drop_suggestions()
   } else {
     @document.replace_all(renamed.lines, caret)
-    prove typing == typed_line(@document, @is_typing)
-    @layout = Frozen.of(Layout(@document.lines, typing))
+    @display.follow_rename(@document.lines)
   }
 
-  @suggestions.clear()
   @notice = if renamed.count == 1 { "Renamed 1 line." } else { "Renamed {renamed.count} lines." }
 }
 
@@ -295,7 +284,7 @@ pub fn App.run_in_prompt(edit self, command: PromptCommand) {
       and old @prompt is some(Prompt { question: :rename(character), text })
       and rename.changes_only_name(
         old @document.lines,
-        typed_line(old @document, old @is_typing),
+        old @display.typed_line,
         character,
         unicode.trim(text),
         @document.lines,
@@ -333,45 +322,38 @@ fn App.answer(edit self, prompt: Prompt) {
 
 fn App.go_on_typing(edit self, command: Command) {
   revision = @document.revision
-  apply(edit @document, command, @suggestions) catch passage.ChoicesDiffer(_) {
+  apply(edit @document, command, @display.suggestions) catch passage.ChoicesDiffer(_) {
     @notice = "Not joined: you chose different types for these lines."
     return
   }
 
   @document.deselect()
-  if not @is_typing and @document.revision == revision { return }
+  if @display.typed_line is none and @document.revision == revision { return }
 
   // Undoing a move or a rename isn't typing, so it suggests nothing, and doesn't make a speaker of
   // a name that the caret lands on.
   if @document.was_script_wide {
-    (@is_typing, @suggestions) = (false, [])
-    @layout = Frozen.of(Layout(@document.lines, none))
-    return
+    @display = Display.as_printed(@document.lines)
+  } else {
+    @display.start_typing(@document)
   }
-
-  @is_typing = true
-  @layout = Frozen.of(Layout(@document.lines, @document.caret.line))
-  @suggestions = suggest.at(@layout.elements, @document.current_line(), @document.caret)
 }
 
 // Lays the script out as it will be printed, where a name that has no speech yet is just action.
 pub fn App.stop_typing(edit self) {
-  claim not @is_typing and identical(@document, old @document)
+  claim @display.typed_line is none and identical(@document, old @document)
 
-  if not @is_typing { return }
-  @is_typing = false
-  @layout = Frozen.of(Layout(@document.lines, none))
-  @suggestions.clear()
+  @display.stop_typing(@document.lines)
 }
 
 // Opens the list at the caret's scene.
 pub fn App.open_scene_list(edit self) {
-  claim not @is_typing and @document.selection() is none
+  claim @display.typed_line is none and @document.selection() is none
   claim @document.revision == old @document.revision and @document.caret == old @document.caret
 
   @stop_typing()
   @document.deselect()
-  all_scenes = scenes.list(@layout.elements)
+  all_scenes = scenes.list(@display.layout.elements)
   if all_scenes.is_empty() {
     @notice = "There are no scenes yet. Begin one with INT. or EXT."
     return
@@ -398,11 +380,10 @@ pub fn App.move_scene(edit self, direction: Direction) {
   swap = reorder.swap_with_next(list.scenes, min(list.selected, selected), @document.lines.size)
     else return
 
-  @stop_typing()
   heading = Position { line: swap.destination(direction), offset: 0 }
   @document.replace_all(reorder.swap_scenes(@document.lines, swap), heading)
-  @layout = Frozen.of(Layout(@document.lines, none))
-  @scene_list = SceneList { scenes: scenes.list(@layout.elements), selected }
+  @display = Display.as_printed(@document.lines)
+  @scene_list = SceneList { scenes: scenes.list(@display.layout.elements), selected }
   @goal_column = none
   @notice.clear()
 }
@@ -432,19 +413,20 @@ fn next_choice(chosen: Kind?) -> Kind? {
   Kind.all.get(if chosen is some(kind) { Int(kind) + 1 } else { 0 })
 }
 
-fn App.column(self) -> Int { @goal_column else @layout.column_of(@document.caret) }
+fn App.column(self) -> Int { @goal_column else @display.layout.column_of(@document.caret) }
 
 // Returns where a motion takes the caret, or none if there's nowhere to go.
 fn App.destination(self, motion: Motion) -> Position? {
   caret = @document.caret
+  layout = @display.layout
   match motion {
     :left => @document.before_caret()
     :right => @document.after_caret()
     :word_left => search.word_before(@document.lines, caret) else script.start
     :word_right => search.word_after(@document.lines, caret) else @document.end()
-    :rows(distance) => @layout.row_from(caret, distance).place_at(@layout.elements, @column())
-    :row_start => @layout.row_with(caret).position()
-    :row_end => @layout.row_with(caret).place_at(@layout.elements, Int.max_value())
+    :rows(distance) => layout.row_from(caret, distance).place_at(layout.elements, @column())
+    :row_start => layout.row_with(caret).position()
+    :row_end => layout.row_with(caret).place_at(layout.elements, Int.max_value())
     :script_start => script.start
     :line(line) => Position { line, offset: 0 }
     :script_end => @document.end()

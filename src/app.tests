@@ -47,7 +47,7 @@ test "Tab keeps a chosen type, and so does undoing and redoing it" {
 // Whether the script's last Q is on a line that was chosen to be of this type, and is shown so.
 fn App.has_last_q_as(self, kind: Kind) -> Bool {
   line = @document.lines.find_last_where(line => line.text.contains("Q")) else return false
-  @document.lines[line].chosen == kind and @layout.elements[line].kind == kind
+  @document.lines[line].chosen == kind and @display.layout.elements[line].kind == kind
 }
 
 fn App.q_count(self) -> Int { @document.lines.sum(line => line.text.count("Q")) }

@@ -77,7 +77,7 @@ test "a long text scrolls in the prompt, and the keys still work when it isn't f
 
 test "a match ends the suggestions, and typing replaces it" {
   var editor = after(two_scenes, "\r\rM" + find("glass"))
-  expect editor.app.suggestions.is_empty()
+  expect editor.app.display.suggestions.is_empty()
   editor.press("Rain")
   expect editor.file().contains("/ Rain falls. /")
 }

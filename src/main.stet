@@ -78,13 +78,13 @@ fn render(output: Output, elements: [Element]) -> Text {
 // Writes each output to a file in the working folder.
 fn export(edit app: App, store: Store) {
   claim before render(_, elements) { elements == recognize.elements(old app.document.lines) }
-  claim not app.is_typing
+  claim app.display.typed_line is none
 
   app.stop_typing()
   var written = List<Text>()
   for output in Output.all {
     name = "{store.stem}.{output.name}.txt"
-    is_written = store.export(name, render(output, app.layout.elements)) catch e {
+    is_written = store.export(name, render(output, app.display.layout.elements)) catch e {
       app.notice = "Not exported: {e}"
       return
     }

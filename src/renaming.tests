@@ -149,7 +149,7 @@ test "nothing is suggested after a rename, its undo or its redo" {
   expect editor.bottom_row().starts_with("Tab: MARA'S MOTHER")
   for keys in [rename_to("MAR"), ctrl("z"), ctrl("y")] {
     editor.press(keys)
-    expect editor.app.suggestions.is_empty()
+    expect editor.app.display.suggestions.is_empty()
   }
 }
 
@@ -195,7 +195,7 @@ test "after a rename, typing stops at an editing key that changes nothing, unles
 
 test "after a rename of no lines, an editing key that changes nothing brings back the suggestions" {
   var editor = after("MARA / Go. /  / ", "MAR" + rename_to("MAR"))
-  expect editor.bottom_row() == "Renamed 0 lines." and editor.app.suggestions.is_empty()
+  expect editor.bottom_row() == "Renamed 0 lines." and editor.app.display.suggestions.is_empty()
   editor.press(each("\t", shift_tab, delete, ctrl("y")))
   expect editor.bottom_row() == "Tab: MARA"
 }
@@ -211,7 +211,7 @@ test "a renamed character keeps her other speeches when her first is cut" {
   expect editor.bottom_row() == "Renamed 3 lines."
   renamed = editor.file()
   editor.press(home + ctrl_shift(right).repeat(2) + ctrl("x"))
-  expect scenes.report(editor.app.layout.elements)
+  expect scenes.report(editor.app.display.layout.elements)
     == "1. INT. BAR - NIGHT\n   JON, ANNA\n2. EXT. PIER - DAWN\n   ANNA\n"
   expect renamed == three_speeches("[speaker] Anna", "JON")
   editor.press(ctrl("z").repeat(2))
@@ -265,8 +265,8 @@ test "after any keys, a rename keeps the types on the screen, and is one step fo
     before = copy editor.app
     editor.press(names[name % names.size] + "\r")
     expect editor.bottom_row().starts_with("Renamed")
-    for index, was in before.layout.elements {
-      expect was.is_blank() or editor.app.layout.elements[index].kind == was.kind
+    for index, was in before.display.layout.elements {
+      expect was.is_blank() or editor.app.display.layout.elements[index].kind == was.kind
     }
 
     if editor.app.document.lines == before.document.lines {

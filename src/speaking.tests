@@ -10,7 +10,7 @@ fn Editor.report(self) -> Text { scenes.report(recognize.elements(@app.document.
 
 // Returns the type that's shown for each line of text.
 fn Editor.kinds(self) -> Text {
-  @app.layout.elements
+  @app.display.layout.elements
     .filter(element => not element.is_blank())
     .map(element => copy element.kind.name)
     .join(" ")
@@ -27,7 +27,7 @@ test "a name under a direction speaks, whether it's typed or opened" {
 test "a name under a direction is a speaker while it's being typed, and isn't suggested" {
   var editor = typed("JON / Well? / MARA / (nods) / ")
   for (keys, kinds) in [("J", "speech"), ("O", "speaker"), ("N\r", "speaker"), (left, "speech")] {
-    expect editor.app.suggestions.is_empty()
+    expect editor.app.display.suggestions.is_empty()
     editor.press(keys)
     expect editor.kinds() == "speaker speech speaker direction {kinds}"
   }
@@ -35,7 +35,7 @@ test "a name under a direction is a speaker while it's being typed, and isn't su
 
 test "a name is suggested under a direction once the line is chosen as a speaker's" {
   var editor = typed("JON / Well? / MARA / (nods) / J")
-  expect editor.app.suggestions.is_empty()
+  expect editor.app.display.suggestions.is_empty()
   editor.press(alt(3))
   expect editor.bottom_row() == "Tab: JON"
   editor.press("\t\rGood.")

@@ -37,7 +37,7 @@ const muted = Style { dim: true }
 fn status_bar(app: App, file_name: Str, is_saved: Bool) {
   caret = app.document.caret
   ui.row(gap: 2, padding: (1, 0), style: Style { reverse: true }, () => {
-    kind = app.layout.elements[caret.line].kind
+    kind = app.display.layout.elements[caret.line].kind
     ui.label(
       if app.document.current_line().chosen is none {
         "{kind.label}"
@@ -50,7 +50,7 @@ fn status_bar(app: App, file_name: Str, is_saved: Bool) {
       align: :right,
       width: :fill,
     )
-    ui.label("Page {app.layout.page_number(caret)} of {app.layout.page_count()}")
+    ui.label("Page {app.display.layout.page_number(caret)} of {app.display.layout.page_count()}")
   })
 }
 
@@ -58,7 +58,7 @@ fn message_bar(app: App) {
   if not app.notice.is_empty() { return ui.text(" {app.notice}", style: Style { bold: true }) }
   if app.prompt is not none { return }
 
-  help = match app.suggestions {
+  help = match app.display.suggestions {
     [] => "^X cut ^C copy ^V paste ^F find ^T type ^O scenes ^Z undo ^E export ^Q quit"
     [only] => "Tab: {only.line}"
     [first, second, ..] => "Tab: {first.line}   Shift-Tab: {second.line}"
@@ -96,7 +96,7 @@ fn scene_dialog(edit app: App) {
     if edit app.scene_list is some(list) {
       list.selected = ui.list("list", list.scenes.size, list.selected, index => {
         scene = list.scenes[index]
-        ui.label(scene.title(app.layout.elements), style: Style { bold: true })
+        ui.label(scene.title(app.display.layout.elements), style: Style { bold: true })
         ui.row(padding: (3, 0), () => ui.text(scene.cast(), width: :fill))
       })
     }
@@ -123,7 +123,7 @@ table style_of(content: Content) -> Style {
 
 // As on a typewriter, the paper moves and the caret's row stays in the middle.
 fn draw_script(edit frame: Frame, app: App) {
-  layout = app.layout
+  layout = app.display.layout
   caret_row = layout.find(app.document.caret).0
   caret_column = layout.column_of(app.document.caret)
   top = max(caret_row - frame.rows / 2, 0)
@@ -151,7 +151,7 @@ fn draw_script(edit frame: Frame, app: App) {
   // The prompt has the cursor while it's open.
   if app.prompt is not none { return }
 
-  if app.suggestions.first() is some(suggestion) {
+  if app.display.suggestions.first() is some(suggestion) {
     is_blank = layout.elements[app.document.caret.line].is_blank()
     column = if is_blank { suggestion.kind.indent } else { caret_column }
     frame.put(left + column, caret_row - top, suggestion.untyped_part(), muted)

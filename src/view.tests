@@ -187,8 +187,8 @@ test "whatever keys are pressed near a page break, the caret stays in sight" (
 // Returns the rows of each page, read from a screen that's tall enough for the whole script.
 fn pages_on_screen(app: App) -> List<List<Text>> {
   // Spaces can take the caret past the page's edge, and it mustn't scroll.
-  margin = app.layout.column_of(app.document.caret)
-  var frame = Frame.new((61 + 2 * margin, 2 * app.layout.rows.size))
+  margin = app.display.layout.column_of(app.document.caret)
+  var frame = Frame.new((61 + 2 * margin, 2 * app.display.layout.rows.size))
   draw_script(edit frame, app)
   var sheets: List<List<Text>> = [[]]
   for whole_row in frame.text().lines() {
@@ -240,7 +240,7 @@ test "every page of a long script is drawn as it's printed, with its blank rows 
   scene = "INT. BAR\nRain.\n\nMARA\n(low)\n{speech}\nJON\nNo.\n\n\n\nWind.\n \n"
   app = App(samples.lines("\n" + "Rain.\n".repeat(each(0..20)) + scene.repeat(8) + "EXT. ROAD"))
   expect_screen_as_printed(app)
-  expect app.layout.page_count() > 2
+  expect app.display.layout.page_count() > 2
 }
 
 const ways_to_stop_typing: List<Text> = [left, right, up, down, home, ctrl(end), ctrl("o")]
@@ -252,16 +252,16 @@ fn app_after(rows: Size, typed: Str) -> App {
 
 test "a name that's left without a speech goes back to the page that it's printed on" {
   typed = "MARA{each("", "\r")}"
-  expect app_after(53, typed).layout.page_count() == 2
+  expect app_after(53, typed).display.layout.page_count() == 2
 
   app = app_after(53, typed + each(ways_to_stop_typing))
   expect_screen_as_printed(app)
-  expect app.layout.page_count() == 1
+  expect app.display.layout.page_count() == 1
 }
 
 test "a key that changes nothing doesn't move the page breaks" {
   app = app_after(53, "THE END{end}" + each("\t", shift_tab, delete, ctrl("y")))
-  expect app.layout.page_count() == 1
+  expect app.display.layout.page_count() == 1
   expect_screen_as_printed(app)
 }
 
