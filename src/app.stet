@@ -8,7 +8,6 @@ import ./reorder { Direction }
 import ./scenes { Scene }
 import ./script { Kind, Line, Position, Span }
 import ./search
-import ./suggest { Suggestion }
 
 pub type Motion =
   | left
@@ -166,6 +165,13 @@ pub fn App.run(edit self, command: Command) {
 
   @notice.clear()
   match command {
+    :insert(text) => @insert(text)
+    :paste(pieces) => @paste(pieces)
+    :paste_clipboard => @paste(copy @clipboard.value)
+    :cut_selection => @cut_selection()
+    :copy_selection => @copy_selection()
+    :delete_backward => @delete_backward()
+    :delete_forward => @delete_forward()
     :move(motion) => @move(motion, selects: false)
     :select(motion) => @move(motion, selects: true)
     :select_all => @select(Span { start: script.start, end: @document.end() })
@@ -173,27 +179,30 @@ pub fn App.run(edit self, command: Command) {
     :find => @prompt = Prompt { question: :find }
     :find_next => @find_next()
     :rename => @ask_for_name()
-    :cut_selection => @cut_selection()
-    :copy_selection => @copy_selection()
-    :paste_clipboard => @paste(copy @clipboard.value)
-    :paste(pieces) => @paste(pieces)
-    :next_suggestion if not @display.suggestions.is_empty() => @display.next_suggestion()
-    else => @go_on_typing(command)
+    :choose(kind) => @choose(kind)
+    :choose_next => @choose(next_choice(@document.current_line().chosen))
+    :accept_suggestion => @accept_suggestion()
+    :next_suggestion => @next_suggestion()
+    :undo => @undo()
+    :redo => @redo()
+  } catch passage.ChoicesDiffer(_) {
+    @notice = "Not joined: you chose different types for these lines."
   }
 }
 
-fn App.move(edit self, motion: Motion, selects: Bool) {
-  // The motion is over the rows that the writer sees, so it comes before they're laid out again.
-  destination = @destination(motion)
-  @stop_typing()
-  if not selects { @document.deselect() }
-  place = destination else return
-  if selects { @document.select_to(place) } else { @document.move_to(place) }
+fn App.insert(edit self, text: Str) {
+  @document.insert(text)
+  @display.start_typing(@document)
 }
 
-fn App.select(edit self, span: Span) {
-  @stop_typing()
-  @document.select(span)
+fn App.paste(edit self, take pieces: List<Line>) {
+  if passage.is_empty(pieces) {
+    @notice = "Nothing to paste."
+    return
+  }
+
+  @document.paste(pieces)
+  @display.start_typing(@document)
 }
 
 spec fn has_copied(source: Document, after: App) -> Bool {
@@ -220,17 +229,77 @@ fn App.cut_selection(edit self) {
   }
 
   pieces = passage.copied(@document.lines, span)
-  @go_on_typing(:delete_forward)
-  is_refused = @document.selection() is not none
-  if not is_refused { @clipboard = Frozen.of(pieces) }
+  @remove_selection()  // If this is refused, the clipboard stays as it was.
+  @clipboard = Frozen.of(pieces)
 }
 
-fn App.paste(edit self, take pieces: List<Line>) {
-  if passage.is_empty(pieces) {
-    @notice = "Nothing to paste."
-  } else {
-    @go_on_typing(:paste(pieces))
-  }
+fn App.remove_selection(edit self) {
+  @document.remove_selection()
+  @display.start_typing(@document)
+}
+
+fn App.delete_backward(edit self) {
+  if @document.selection() is not none { return @remove_selection() }
+  change = @document.delete_backward()
+  @display.follow_edit(@document, change)
+}
+
+fn App.delete_forward(edit self) {
+  if @document.selection() is not none { return @remove_selection() }
+  change = @document.delete_forward()
+  @display.follow_edit(@document, change)
+}
+
+fn App.choose(edit self, kind: Kind?) {
+  @document.choose(kind)
+  @display.start_typing(@document)
+}
+
+// Goes through the types in order, and then back to automatic.
+fn next_choice(chosen: Kind?) -> Kind? {
+  Kind.all.get(if chosen is some(kind) { Int(kind) + 1 } else { 0 })
+}
+
+fn App.accept_suggestion(edit self) {
+  first = @display.suggestions.first() else return @edit_nothing()
+  @document.rewrite_line(first.applied_to(@document.current_line()))
+  @display.start_typing(@document)
+}
+
+fn App.next_suggestion(edit self) {
+  if @display.suggestions.is_empty() { @edit_nothing() } else { @display.next_suggestion() }
+}
+
+// With nothing to offer, Tab and Shift-Tab drop the selection as any other edit does.
+fn App.edit_nothing(edit self) {
+  @document.deselect()
+  @display.follow_edit(@document, :nothing)
+}
+
+fn App.undo(edit self) {
+  change = @document.undo()
+  @document.deselect()
+  @display.follow_edit(@document, change)
+}
+
+fn App.redo(edit self) {
+  change = @document.redo()
+  @document.deselect()
+  @display.follow_edit(@document, change)
+}
+
+fn App.move(edit self, motion: Motion, selects: Bool) {
+  // The motion is over the rows that the writer sees, so it comes before they're laid out again.
+  destination = @destination(motion)
+  @stop_typing()
+  if not selects { @document.deselect() }
+  place = destination else return
+  if selects { @document.select_to(place) } else { @document.move_to(place) }
+}
+
+fn App.select(edit self, span: Span) {
+  @stop_typing()
+  @document.select(span)
 }
 
 fn App.find_next(edit self) {
@@ -320,25 +389,6 @@ fn App.answer(edit self, prompt: Prompt) {
   }
 }
 
-fn App.go_on_typing(edit self, command: Command) {
-  revision = @document.revision
-  apply(edit @document, command, @display.suggestions) catch passage.ChoicesDiffer(_) {
-    @notice = "Not joined: you chose different types for these lines."
-    return
-  }
-
-  @document.deselect()
-  if @display.typed_line is none and @document.revision == revision { return }
-
-  // Undoing a move or a rename isn't typing, so it suggests nothing, and doesn't make a speaker of
-  // a name that the caret lands on.
-  if @document.was_script_wide {
-    @display = Display.as_printed(@document.lines)
-  } else {
-    @display.start_typing(@document)
-  }
-}
-
 // Lays the script out as it will be printed, where a name that has no speech yet is just action.
 pub fn App.stop_typing(edit self) {
   claim @display.typed_line is none and identical(@document, old @document)
@@ -386,31 +436,6 @@ pub fn App.move_scene(edit self, direction: Direction) {
   @scene_list = SceneList { scenes: scenes.list(@display.layout.elements), selected }
   @goal_column = none
   @notice.clear()
-}
-
-fn apply(edit edited: Document, command: Command, suggestions: [Suggestion]) {
-  match command {
-    :insert(text) => edited.insert(text)
-    :paste(pieces) => edited.paste(pieces)
-    :delete_backward | :delete_forward if edited.selection() is not none =>
-      edited.remove_selection()
-    :delete_backward => edited.delete_backward()
-    :delete_forward => edited.delete_forward()
-    :undo => edited.undo()
-    :redo => edited.redo()
-    :choose(kind) => edited.choose(kind)
-    :choose_next => edited.choose(next_choice(edited.current_line().chosen))
-    :accept_suggestion => if suggestions.first() is some(first) {
-      edited.rewrite_line(first.applied_to(edited.current_line()))
-    }
-    :move(_) | :select(_) | :select_all | :deselect | :next_suggestion => {}
-    :cut_selection | :copy_selection | :paste_clipboard | :find | :find_next | :rename => {}
-  }
-}
-
-// Goes through the types in order, and then back to automatic.
-fn next_choice(chosen: Kind?) -> Kind? {
-  Kind.all.get(if chosen is some(kind) { Int(kind) + 1 } else { 0 })
 }
 
 fn App.column(self) -> Int { @goal_column else @display.layout.column_of(@document.caret) }

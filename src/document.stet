@@ -12,9 +12,6 @@ pub type Document {
   anchor: Position? = none,
   // This goes up with every change to the lines.
   pub readonly revision: Int = 0,
-  // Whether the last change was to the script as a whole, and not at the caret, or undid or redid
-  // such a change.
-  pub readonly was_script_wide: Bool = false,
   // The steps are frozen because the event loop copies the Document for each key.
   undo_steps: List<Frozen<Splice>> = [],
   redo_steps: List<Frozen<Splice>> = [],
@@ -26,8 +23,15 @@ pub type Document {
     @revision > old @revision or (@revision == old @revision and @lines == old @lines)
   }
 
+// What an edit changed. A scene's move and a rename are script-wide, as are their undo and redo.
+pub type Change = nothing | at_caret | script_wide
+
 // A change that replaces the lines from `first` to `end`, and then puts the caret somewhere.
 data Splice { first: Size, end: Size, lines: List<Line>, caret: Position, is_script_wide: Bool }
+
+fn Splice.change(self) -> Change {
+  if @is_script_wide { :script_wide } else { :at_caret }
+}
 
 // `after` is `before` with `lines` in place of those from `first` to `end`.
 spec fn is_replaced(before: [Line], first: Int, end: Int, lines: [Line], after: [Line]) -> Bool {
@@ -163,16 +167,20 @@ pub spec fn keeps_current_choice(before: Document, after: Document) -> Bool {
   }
 }
 
-pub fn Document.delete_backward(edit self) {
+pub fn Document.delete_backward(edit self) -> Change {
   claim keeps_current_choice(old self, self)
 
-  if @before_caret() is some(start) { @delete(start, @caret) }
+  start = @before_caret() else return :nothing
+  @delete(start, @caret)
+  :at_caret
 }
 
-pub fn Document.delete_forward(edit self) {
+pub fn Document.delete_forward(edit self) -> Change {
   claim keeps_current_choice(old self, self)
 
-  if @after_caret() is some(end) { @delete(@caret, end) }
+  end = @after_caret() else return :nothing
+  @delete(@caret, end)
+  :at_caret
 }
 
 fn Document.delete(edit self, start: Position, end: Position) {
@@ -252,23 +260,25 @@ spec fn Document.redoes_to(self, later: Document) -> Bool {
     and step.caret == later.caret
 }
 
-pub fn Document.undo(edit self) {
+pub fn Document.undo(edit self) -> Change {
   claim if not (old @undo_steps).is_empty() { @redoes_to(old self) }
   claim every earlier: Document {
     if (old self).undoes_to(earlier) { @lines == earlier.lines and @caret == earlier.caret }
   }
 
-  step = @undo_steps.pop() else return
+  step = @undo_steps.pop() else return :nothing
   @redo_steps.push(Frozen.of(@apply(step.value)))
+  step.change()
 }
 
-pub fn Document.redo(edit self) {
+pub fn Document.redo(edit self) -> Change {
   claim every later: Document {
     if (old self).redoes_to(later) { @lines == later.lines and @caret == later.caret }
   }
 
-  step = @redo_steps.pop() else return
+  step = @redo_steps.pop() else return :nothing
   @undo_steps.push(Frozen.of(@apply(step.value)))
+  step.change()
 }
 
 // Returns the splice that takes this one back.
@@ -292,7 +302,6 @@ fn Document.apply(edit self, splice: Splice) -> Splice {
   @caret = splice.caret
   @anchor = none
   @revision += 1
-  @was_script_wide = splice.is_script_wide
   @is_in_word = false
   inverse
 }

@@ -26,13 +26,13 @@ test "text goes in at the caret, with any kind of line break" {
 
 test "deleting joins lines, and stops at the ends of the script" {
   var document = document_at("a\n|\nb")
-  document.delete_backward()
-  document.delete_forward()
+  _ = document.delete_backward()
+  _ = document.delete_forward()
   expect document.marked() == "a|b"
 
   for _ in 0..2 {
-    document.delete_backward()
-    document.delete_forward()
+    _ = document.delete_backward()
+    _ = document.delete_forward()
   }
 
   expect document.marked() == "|"
@@ -40,8 +40,8 @@ test "deleting joins lines, and stops at the ends of the script" {
 
 test "a letter and its accent are deleted together" {
   var document = document_at("e\u{301}|o\u{308}!")
-  document.delete_backward()
-  document.delete_forward()
+  _ = document.delete_backward()
+  _ = document.delete_forward()
   expect document.marked() == "|!"
 }
 
@@ -70,7 +70,7 @@ test "a chosen type survives a join" {
   chosen = Line { text: "Go", chosen: :speech }
   other = each(Line { text: "now" }, Line { text: " ", chosen: :action }, chosen)
   var document = if each(true, false) { two_lines(chosen, other) } else { two_lines(other, chosen) }
-  document.delete_backward()
+  _ = document.delete_backward()
   expect document.choices() == [:speech]
 }
 
@@ -84,11 +84,11 @@ test "lines with different chosen types aren't joined" {
 test "typing is undone a word at a time, and a new change drops what could be redone" {
   var document = Document([])
   for c in "Go on now".chars { document.insert("{c}") }
-  document.undo()
+  _ = document.undo()
   expect document.marked() == "Go on |"
-  document.undo()
+  _ = document.undo()
   document.insert("!")
-  document.redo()
+  _ = document.redo()
   expect document.marked() == "Go !|"
 }
 
@@ -106,8 +106,8 @@ table snippet_text(snippet: Snippet) -> Str {
 fn Document.take_step(edit self, step: Step) {
   match step {
     :insert(snippet) => @insert(snippet_text(snippet))
-    :backspace => @delete_backward() catch ChoicesDiffer(_) {}
-    :delete => @delete_forward() catch ChoicesDiffer(_) {}
+    :backspace => _ = @delete_backward() catch ChoicesDiffer(_) {}
+    :delete => _ = @delete_forward() catch ChoicesDiffer(_) {}
     :left => if @before_caret() is some(place) { @move_to(place) }
     :right => if @after_caret() is some(place) { @move_to(place) }
     :choose(kind) => @choose(kind)
@@ -120,9 +120,9 @@ test "any changes can all be undone, and then redone" (steps: List<Step>) {
   for step in steps { document.take_step(step) }
   edited = copy document.lines
 
-  for _ in steps { document.undo() }
+  for _ in steps { _ = document.undo() }
   expect document.lines == original
-  for _ in steps { document.redo() }
+  for _ in steps { _ = document.redo() }
   expect document.lines == edited
 }
 

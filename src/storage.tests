@@ -68,8 +68,8 @@ test "whatever happens, a save has all of my work and overwrites none of theirs"
   for serial, step in [Step.write] + steps + [Step.write, Step.save] {
     match step {
       :write => document.insert("word{serial} ")
-      :undo => document.undo()
-      :redo => document.redo()
+      :undo => _ = document.undo()
+      :redo => _ = document.redo()
       :save => store.save(document)
       :save_on_full_disk => {
         free_bytes = replace(edit Fs.free_bytes, 0)
