@@ -2,6 +2,31 @@
 import ./script { Element, Kind, Line }
 import ./wording
 
+// All that a guess knows about the lines before its own.
+data Preceding {
+  // The type of the line directly above, unless that's blank.
+  above: Kind? = none,
+  // The names that have had a speaker's line.
+  cast: Set<Text> = Set(),
+}
+
+// Goes on past a line whose type has been decided.
+fn Preceding.add(edit self, text: Str, kind: Kind) {
+  @above = as_above(text, kind)
+  if kind is :speaker { @cast.add(wording.speaker_name(text)) }
+}
+
+fn as_above(text: Str, kind: Kind) -> Kind? {
+  if script.is_blank(text) { none } else { kind }
+}
+
+fn awaits_speech(above: Kind?) -> Bool { above is some(:speaker | :direction) }
+
+// Whether this line is directly under a name or a direction.
+pub fn is_speech_due(decided: [Element], line: Size) -> Bool {
+  decided.get(line - 1) is some(last) and awaits_speech(as_above(last.text, last.kind))
+}
+
 // `typing` is the line that the writer is in the middle of typing, if any. A name there, or just
 // above it, counts as a speaker even though its speech isn't written yet.
 pub fn elements(lines: [Line], typing: Size? = none) -> List<Element> {
@@ -11,12 +36,10 @@ pub fn elements(lines: [Line], typing: Size? = none) -> List<Element> {
     if line.chosen is some(kind) { result[index].kind == kind }
   }
 
-  var decided = List<Element>(), cast = Set<Text>()
+  var decided = List<Element>(), preceding = Preceding {}
   for index, line in lines {
-    above = if decided.last() is some(last) and not last.is_blank() { last.kind } else { none }
-    kind = line.chosen else guess(lines, index, above, cast, typing)
-    if kind is :speaker { cast.add(wording.speaker_name(line.text)) }
-
+    kind = line.chosen else guess(lines, index, preceding, typing)
+    preceding.add(line.text, kind)
     decided.push(Element { text: line.text, kind })
   }
 
@@ -36,17 +59,11 @@ pub fn keep_kinds(edit lines: List<Line>, kinds: [Kind], typing: Size? = none) {
     if not element.is_blank() { element.kind == kinds[index] }
   }
 
-  var above: Kind? = none, cast = Set<Text>()
+  var preceding = Preceding {}
   for index, kind in kinds {
-    has_text = not script.is_blank(lines[index].text)
-    if has_text
-        and lines[index].chosen is none
-        and guess(lines, index, above, cast, typing) != kind {
-      lines[index].chosen = kind
-    }
-
-    if kind is :speaker { cast.add(wording.speaker_name(lines[index].text)) }
-    above = if has_text { kind } else { none }
+    is_guessed = lines[index].chosen is none and not script.is_blank(lines[index].text)
+    if is_guessed and guess(lines, index, preceding, typing) != kind { lines[index].chosen = kind }
+    preceding.add(lines[index].text, kind)
   }
 
   // A guess also looks at the choice below it, which is made later. No such choice should change
@@ -59,17 +76,14 @@ pub fn keep_kinds(edit lines: List<Line>, kinds: [Kind], typing: Size? = none) {
 // The line is a speaker's even in a script that has nothing else but its speech.
 pub spec fn is_speaker_by_itself(line: Line) -> Bool {
   speech = Line { text: "Go.", chosen: :speech }
-  (line.chosen else guess([line, speech], 0, none, Set(), none)) is :speaker
+  (line.chosen else guess([line, speech], 0, Preceding {}, none)) is :speaker
 }
 
-// `above` is the type of the line directly above, unless that's blank. `cast` has the names that
-// have spoken so far.
-fn guess(lines: [Line], index: Size, above: Kind?, cast: Set<Text>, typing: Size?) -> Kind {
-  text = lines[index].text
+fn guess(lines: [Line], index: Size, preceding: Preceding, typing: Size?) -> Kind {
+  (text, above) = (lines[index].text, preceding.above)
   is_in_dialogue = above is some(kind) and kind.is_dialogue()
-  awaits_speech = above is some(:speaker | :direction)
 
-  is_heading = if awaits_speech {
+  is_heading = if awaits_speech(above) {
     wording.is_sure_heading(text)
   } else {
     wording.after_opener(text) is not none
@@ -78,16 +92,17 @@ fn guess(lines: [Line], index: Size, above: Kind?, cast: Set<Text>, typing: Size
   if is_heading { return :heading }
   if is_in_dialogue and wording.is_parenthesized(text) { return :direction }
 
-  could_be_name = not awaits_speech or (above is some(:direction) and wording.is_sure_name(text))
-  if could_be_name and is_speaker(lines, index, cast, typing) { return :speaker }
+  could_be_name =
+    not awaits_speech(above) or (above is some(:direction) and wording.is_sure_name(text))
+  if could_be_name and is_speaker(lines, index, preceding.cast, typing) { return :speaker }
   if is_in_dialogue { :speech } else { :action }
 }
 
 // A direction hides no name in capitals, and makes a speaker of nothing else.
 pub proof fn name_under_direction(lines: [Line], index: Size, cast: Set<Text>, typing: Size?) {
   require index < lines.size
-  claim (guess(lines, index, :direction, cast, typing) is :speaker)
-    == (guess(lines, index, :speech, cast, typing) is :speaker
+  claim (guess(lines, index, Preceding { above: :direction, cast }, typing) is :speaker)
+    == (guess(lines, index, Preceding { above: :speech, cast }, typing) is :speaker
       and wording.is_in_capitals(wording.bare_name(lines[index].text)))
 }
 

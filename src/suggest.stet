@@ -30,12 +30,15 @@ pub fn at(elements: [Element], current: Line, caret: Position) -> List<Suggestio
     return complete(:heading, "{opener} ", location, locations(elements, caret.line))
   }
 
-  awaits_speech = caret.line > 0
-    and (elements[caret.line - 1].has_text_of(:speaker)
-      or elements[caret.line - 1].has_text_of(:direction))
-  could_be_name = if current.chosen is some(kind) { kind is :speaker } else { not awaits_speech }
-  if not could_be_name { return [] }
+  if not invites_name(elements, current, caret.line) { return [] }
   complete(:speaker, "", current.text, likely_speakers(elements, caret.line))
+}
+
+// This is meant to be stricter than recognition, which takes a name in capitals under a direction.
+// Speech is far likelier there, so a name is only offered if the line is chosen as a speaker's.
+fn invites_name(elements: [Element], current: Line, line: Size) -> Bool {
+  if current.chosen is some(kind) { return kind is :speaker }
+  not recognize.is_speech_due(elements, line)
 }
 
 fn complete(kind: Kind, before: Str, typed: Str, known: [Text]) -> List<Suggestion> {
