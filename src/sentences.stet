@@ -1,11 +1,8 @@
 // Finds where sentences end.
 import unicode
-import ./wording { is_closer, is_stop, is_wide_stop, may_close }
-
-// Unlike a title, these may be a sentence's last word.
-const short_forms: List<Text> = [
-  "approx.", "ave.", "blvd.", "dept.", "etc.", "inc.", "ltd.", "ph.d.",
-]
+import ./punctuation {
+  is_closing_mark, is_joiner, is_opening_mark, is_stop, is_wide_stop, may_close,
+}
 
 // Returns the last place after `start`, and no later than `end`, where a sentence has just ended.
 // That's past any spaces, so it's where the next one begins.
@@ -33,12 +30,16 @@ fn is_between_sentences(before: Str, after: Str) -> Bool {
 
   (words, spaces) = unicode.split_suffix_where(before, c => c.is_space())
   is_joined = not after.is_empty() and spaces.is_empty()
-  if is_joined and next is some(c) and (is_closer(c) or is_wide_stop(c)) { return false }
+  if is_joined and next is some(c) and (is_closing_mark(c) or is_wide_stop(c)) { return false }
   if starts_with_lone_mark(after) { return false }
 
   // With words joined to it, as in `。“今`, a quote that could close a quotation opens one.
-  (sentence, closers) =
-    wording.split_closers(words, c => if is_joined { is_closer(c) } else { may_close(c) })
+  (sentence, closers) = punctuation.split_closing_marks(words, c => if is_joined {
+    is_closing_mark(c)
+  } else {
+    may_close(c)
+  })
+
   stop = sentence.last_bytes(4).chars.last() else return false
   if is_wide_stop(stop) {
     return not (is_joined and has_only_closers_before_space(after))
@@ -49,11 +50,11 @@ fn is_between_sentences(before: Str, after: Str) -> Bool {
   // These don't end the sentence in `Well... maybe`, `"Why?" she asks` or `Oak Ave. and`.
   word = last_word(sentence)
   is_ellipsis = stop == '…' or sentence.ends_with("..") or sentence.ends_with(". .")
-  may_go_on = is_ellipsis or not closers.is_empty() or short_forms.has(word.lower_ascii())
+  may_go_on = is_ellipsis or not closers.is_empty() or punctuation.is_short_form(word)
   if may_go_on and next is some(c) and unicode.is_lower(c) { return false }
   if word == "No." and next is some(c) and c.is_digit() { return false }
 
-  not wording.is_abbreviation(word)
+  not punctuation.is_title_or_initials(word)
 }
 
 // The line's end counts as a space.
@@ -68,18 +69,12 @@ fn starts_with_lone_mark(text: Str) -> Bool {
   mark = text.first_chars(1).chars.first() else return false
   rest = text[mark.utf8_size()..]
   if is_stop(mark) or mark == '»' { return has_only_closers_before_space(rest) }
-  is_closer(mark) and unicode.trim(rest.first_chars(1)).is_empty()
+  is_closing_mark(mark) and unicode.trim(rest.first_chars(1)).is_empty()
 }
 
 // A word needn't have a space before it, as in `him—Dr.` or `Well...Dr.`
 fn last_word(text: Str) -> Str {
   run = unicode.split_suffix_where(text, c => not c.is_space() and not is_joiner(c)).1
   parts = run.split_text("...")
-  unicode.split_prefix_where(parts[parts.size - 1], is_opener).1
-}
-
-fn is_joiner(c: Char) -> Bool { c is '-' | '–' | '—' | '/' | '…' }
-
-fn is_opener(c: Char) -> Bool {
-  c is '"' | '\'' | '(' | '[' | '“' | '‘' | '«' | '„' | '‚' | '»' | '¿' | '¡'
+  unicode.split_prefix_where(parts[parts.size - 1], is_opening_mark).1
 }

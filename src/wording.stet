@@ -1,19 +1,15 @@
 // What the words of one line suggest, without looking at its neighbors.
 import unicode
+import ./punctuation
 import ./script { Kind }
 
-// An opener comes before any that it begins with.
+// An opener is the word that begins a scene heading. Each comes before any that it begins with.
 const heading_openers: List<Text> = [
   "INT./EXT", "EXT./INT", "INT/EXT", "EXT/INT", "I/E", "INT", "EXT",
 ]
 
 const times_of_day: List<Text> = [
   "day", "night", "morning", "afternoon", "evening", "dawn", "dusk", "later", "continuous",
-]
-
-const abbreviations: List<Text> = [
-  "adm", "capt", "cmdr", "col", "cpl", "det", "dr", "gen", "gov", "insp", "jr", "lt", "maj", "mr",
-  "mrs", "ms", "mt", "prof", "pvt", "rev", "sen", "sgt", "sr", "st", "vs",
 ]
 
 const name_prefixes: List<Text> = ["Mc", "Mac", "De", "Di", "Du", "La", "Le"]
@@ -125,53 +121,37 @@ pub fn with_name(text: Str, name: Str) -> Text {
 // a shout or a transition such as CUT TO:.
 pub fn has_name_shape(text: Str) -> Bool {
   name = bare_name(text)
-  last_word = unicode.split_suffix_where(name, c => not c.is_space()).1
-  last = unicode.split_suffix_where(last_word, is_closer).0.chars.last() else return false
+  if ends_like_prose(name) { return false }
   if text.cut('(').1 is some(extension) and not is_parenthesized("({extension}") { return false }
-  if name.ends_with(`"`) or name.ends_with("”") or is_wide_stop(last) { return false }
-  if last is '!' | '?' | ':' | ';' | ',' | '-' | '–' | '—' | '…' { return false }
-  if ends_in_closed_sentence(name) { return false }
-  (last != '.' or is_abbreviation(last_word)) and unicode.display_width(name) <= Kind.speaker.width
+  unicode.display_width(name) <= Kind.speaker.width
+}
+
+// A name may end in a period or a closing mark too, as SAM JR., DARLIN' and GUARD [2] do, so each
+// kind of ending has its own check.
+fn ends_like_prose(text: Str) -> Bool {
+  last_word = unicode.split_suffix_where(text, c => not c.is_space()).1
+
+  // A whole sentence, such as „RAUS!“. Only this check looks past a German quote, since that closes
+  // nothing without a stop before it.
+  sentence = punctuation.split_closing_marks(text, punctuation.may_close).0
+  if sentence.last_bytes(4).chars.last() is some(c)
+      and (punctuation.is_stop(c) or punctuation.is_wide_stop(c)) {
+    return not punctuation.is_title_or_initials(last_word)
+  }
+
+  // A quotation with no stop, such as "GET OUT". A single quote could be an apostrophe.
+  if text.ends_with(`"`) or text.ends_with("”") { return true }
+
+  // A sentence that breaks off, such as CUT TO:, or a closing mark with no word, as in « PARS ».
+  bare_word = unicode.split_suffix_where(last_word, punctuation.is_closing_mark).0
+  last = bare_word.chars.last() else return true
+  punctuation.is_pause(last)
 }
 
 // Whether the line reads as a name even if nobody of that name has spoken, and never as a heading.
 pub fn is_sure_name(text: Str) -> Bool {
   has_name_shape(text) and is_in_capitals(bare_name(text)) and after_opener(text) is none
 }
-
-// Whether the text ends in a stop and its closing marks, as „RAUS!“ does.
-fn ends_in_closed_sentence(text: Str) -> Bool {
-  (sentence, closers) = split_closers(text, may_close)
-  if closers.is_empty() { return false }
-  sentence.chars.last() is some(c) and (is_stop(c) or is_wide_stop(c))
-}
-
-// Whether a word's final period belongs to the word, as in Dr., J. or a.m.
-pub fn is_abbreviation(word: Str) -> Bool {
-  stem = word.strip_suffix(".") else return false
-  is_initials = stem.split('.').all(part => {
-    part.char_count() == 1 and part.chars.all(c => unicode.is_letter(c))
-  })
-
-  (is_initials and stem != "I") or abbreviations.has(stem.lower_ascii())
-}
-
-pub fn is_closer(c: Char) -> Bool { c is '"' | '\'' | ')' | ']' | '”' | '’' | '»' | '」' | '』' }
-
-// These close a German quotation, but open an English or a French one. So they count as closers
-// only in a run of closing marks that goes from a sentence's stop to a space or the line's end.
-pub fn may_close(c: Char) -> Bool { is_closer(c) or c is '“' | '‘' | '«' }
-
-// Returns a text's words, and the closing marks after them. French has a space between the two.
-pub fn split_closers(text: Str, closes: fn(Char) -> Bool) -> (Str, Str) {
-  (quoted, closers) = unicode.split_suffix_where(text, closes)
-  (unicode.split_suffix_where(quoted, c => c.is_space() and closers.starts_with("»")).0, closers)
-}
-
-pub fn is_stop(c: Char) -> Bool { c is '.' | '!' | '?' | '…' }
-
-// Chinese and Japanese put no space after these.
-pub fn is_wide_stop(c: Char) -> Bool { c is '。' | '！' | '？' }
 
 expect after_opener("  int./ext.  car - day") == "car - day"
 expect after_opener("Interesting.") is none

@@ -40,5 +40,5 @@ awk 'BEGIN { print "MARA"; for (i = 0; i < 300000; i++) printf "»» " }' > quot
 test "$("$PROGRAM" quotes.txt --print pages | grep -c "MARA (CONT'D)")" -gt 400
 
 # Nor does a run of quotes that could be closing a sentence, until a letter shows that they open one.
-awk 'BEGIN { printf "MARA\n行け。"; for (i = 0; i < 300000; i++) printf "“«"; print "x" }' > openers.txt
-test "$("$PROGRAM" openers.txt --print pages | grep -c "MARA (CONT'D)")" -gt 300
+awk 'BEGIN { printf "MARA\n行け。"; for (i = 0; i < 300000; i++) printf "“«"; print "x" }' > opening_quotes.txt
+test "$("$PROGRAM" opening_quotes.txt --print pages | grep -c "MARA (CONT'D)")" -gt 300
