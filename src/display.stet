@@ -13,7 +13,7 @@ pub type Display {
   pub readonly layout: Frozen<Layout>,
   // The first is the one that Tab accepts.
   pub readonly suggestions: List<Suggestion> = [],
-  // Whether the last change to the script was a rename.
+  // Whether a rename has interrupted the typing.
   is_after_rename: Bool = false,
 }
   claim if @typed_line is none { @suggestions.is_empty() }

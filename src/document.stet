@@ -223,6 +223,7 @@ pub fn Document.rewrite_line(edit self, take line: Line) {
 pub fn Document.replace_all(edit self, lines: [Line], caret: Position) {
   require lines.size == @lines.size
   claim @lines == lines and @undoes_to(old self)
+  claim @caret == caret and @anchor is none
 
   var first = 0, end = lines.size
   while first < end and lines[first] == @lines[first] { first += 1 }
