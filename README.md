@@ -1,24 +1,53 @@
 # Screenplay
 
-A screenwriting editor for the terminal. Just type: it tells scene headings, action, speakers, directions and speech apart, indents each, and shows where the pages break. It suggests the next speaker and completes locations.
+This is a terminal editor for writing a screenplay without thinking about margins. As you type, it tells scene headings, action, speakers, directions and speech apart, indents each, and shows where the pages break. It suggests the next speaker and completes locations. It prints the script in pages, and lists who speaks in each scene.
 
-Build it with `stet build`, and then:
+## A first script
+Build the program and write a short script. You could also type these lines in the editor.
 
-    tmp/main play.txt                  # edit a script, which is saved as you type
-    tmp/main play.txt --print pages    # print the paginated script
-    tmp/main play.txt --print scenes   # print who speaks in each scene
+```sh
+stet build
+cat > play.txt <<'END'
+int. lighthouse - night
+Rain hammers the glass.
+MARA
+(not turning)
+You're late.
+JON
+The ferry sank.
 
-Try typing this. A blank line ends a speech.
+She turns.
+END
+```
 
-    int. lighthouse - night
-    Rain hammers the glass.
-    MARA
-    (not turning)
-    You're late.
-    JON
-    The ferry sank.
+A blank line ends a speech, so the last line is action. `tmp/main play.txt --print pages` prints the pages:
 
-    She turns.
+```text
+                                                          1.
+
+INT. LIGHTHOUSE - NIGHT
+
+Rain hammers the glass.
+
+                      MARA
+                (not turning)
+          You're late.
+
+                      JON
+          The ferry sank.
+
+She turns.
+```
+
+`tmp/main play.txt --print scenes` prints the scene list:
+
+```text
+1. INT. LIGHTHOUSE - NIGHT
+   MARA, JON
+```
+
+## Writing in the editor
+`tmp/main play.txt` opens the script in the editor, or starts a new one if there's no such file. Your work is saved as you type, and Ctrl-Q quits.
 
 | Key | What it does |
 |-|-|
@@ -70,92 +99,38 @@ Headings, names and the ends of sentences are guessed from wording. If a line ge
 - The file isn't watched. If someone replaces it after your last save, that's noticed only at your next edit, Ctrl-S or exit.
 - Two of these editors take turns to save, by a lock. Another program doesn't take that lock, so a change that it makes at the very instant of a save can be lost.
 
-## What's proved
-A proof covers the calls that return. That the code doesn't panic is only tested: indexes and the caret's place are checked as it runs, and a key that panics is dropped, leaving the script as it was.
+## What's proved and what's only tested
+`stet prove` checks the proofs, and `stet test --scripts` runs the tests. A proof holds for every script, but only for calls that return, so it's only tested that the code doesn't panic. A key that panics is dropped, and leaves the script as it was.
 
-The proofs about editing begin at the editor's commands, so that each key runs the right command is only tested. Where undo or redo is called proved, the proof is that an edit stores the right step, and that applying that step restores the script. That Ctrl-Z and Ctrl-Y apply it is only tested.
+**Pages.** It's proved that the pages hold all of the text, once and in order, and that none has too many rows. A page's text stops at a heading or a name only if the script ends there or the page holds nothing else, and then `(CONTINUED)` closes it. A split speech gets `(MORE)` and repeats its speaker's name, and it breaks between sentences if one ends in the rows that fit. Finding where sentences end, keeping within the margins and writing the pages as text are only tested.
 
-**Pages** (`pages.paginate`)
-- A page's text stops at a heading or a name only at the end of the script, or if it holds nothing but headings and names and has no room for a row of what follows them. Then `(CONTINUED)` closes it.
-- A page has `(MORE)`, and the next repeats the speaker's name, exactly when a speech is split between them. A speech with no name over it repeats none.
-- A split speech breaks at the end of a sentence, unless no sentence ends in the rows that the page has room for.
-- A split speech breaks in or after a direction only if the page has no action or speech to stop at.
-- A page goes on at least to the last row that fits in which a sentence, a speech or a paragraph ends. A direction's sentences don't count.
-- The pages hold all of the script's text, once and in order, and none has too many rows.
+**Scenes.** It's proved that the list has a scene for each heading, in order, with exactly the names that have speech under them. Comparing spellings of a name and writing the list as text are only tested.
 
-These stop at a list of pages and their rows. Where a row wraps, which lines get a blank row between them, recognizing the end of a sentence, and writing the pages as text are only tested.
+**Types.** It's proved that neither a guess nor an accepted suggestion overrules a type that you chose, and that a line reads back from its tagged form with the same text and choice. Whether the guesses and suggestions are right is only tested, as is reading back a whole file.
 
-**Names**
-- Directly under a direction, a line is guessed to be a speaker's exactly when its name is in capitals and it would be one under speech (`recognize.guess`).
-- A name that Tab puts on a line with no choice is marked as a speaker's, or would be guessed to be one in a script with nothing else but its speech (`Suggestion.applied_to`).
+**Editing.** It's proved that typing, cutting and pasting leave the text outside the selection as it was, with any type that you chose for it. Moving a scene loses, adds and rewords no line. A rename rewords only the lines that are shown as that character's name. A cut, paste, move or rename stores one step for undo, which puts back the lines, their choices and the caret. That each line of text keeps its type is checked on every move and rename, which is dropped if the check fails. It's only tested that each key does its job, including Ctrl-Z, and that a renamed line gets the new name.
 
-These are only tested: what counts as capitals, a name or a heading, giving each guess the type of the line above, and that an accepted name gets no needless mark.
+**The screen.** It's proved that the layout is never out of date, and that an export uses the same line types as `--print`. That the screen draws the rows that get printed is only tested.
 
-**Chosen types**
-- Choosing a type sets it on the caret's line, and keeps that line's text. That's proved for Alt-0 to Alt-5, and only tested for Ctrl-T.
-- Recognition never overrules a type that you chose, and nor does accepting a suggestion.
-- With nothing selected, typing or pasting plain text in a line keeps its choice. If that splits the line, each side that has any of its text keeps it. Other lines are left as they were.
-- With nothing selected, deleting keeps the choice of each line that had text, or a join is refused and changes nothing. It's refused only if the two lines have different choices.
-- A line reads back from its tagged form with the same text and choice.
+**Saving.** It's proved that an edit counts as saved only after a write has succeeded, and that a new copy never replaces a file. When the editor closes, the script is saved in its file or a copy, or else printed. What a save puts in the file, noticing somebody else's change, a copy's permissions and saving within two seconds are only tested. Those tests include power cuts, disk errors and two editors on one file.
 
-For typing, pasting and deleting, the proof about the caret's line covers the whole command. The proof about the other lines covers just the edit itself (`Document.insert`, `Document.paste` and `Document.delete`), and that the command does nothing more is only tested.
+`stet prove --list-claims` gives the exact claims, and some finer ones that aren't described here.
 
-Reading back a whole file, dropping its byte order marks, several undos or redos in a row, and undoing a typed word are only tested.
-
-**Rewriting**
-- A cut, paste, removal or replacement leaves all the text outside the selection as it was, with any type that was chosen for it. Text with no choice can gain one, when it's joined to text that has one.
-- Such an edit is refused exactly when one line would have text with two different choices, and then the script and the selection stay as they were. Otherwise what was pasted is there, with its text's choices, and the caret is after it. This is proved of the edit itself (`Document.paste`).
-- What a cut or a copy puts on the clipboard is the selected text.
-- Swapping two scenes puts every line in its new place, with its words and any choice that it had, and adds no line. That each line of text keeps its type is checked on every move, which would be dropped otherwise.
-- One undo straight after a cut, paste, removal or move puts back the lines, their choices and the caret.
-- Selecting, copying and finding never change the script, and nothing is suggested while there's a selection.
-
-These are only tested: that a cut, copy, paste, removal or move is carried out when you ask for it, which copied lines bring their choices, which scenes are swapped and where they begin and end, that they keep their speakers, that no line gets a needless choice, what a search finds, and what's highlighted.
-
-**Renaming**
-- A rename rewrites each speaker's line of that character, and leaves every other line's words as they were. No line is added or lost, or loses its choice. The speakers' lines are those that the screen shows as such, including a name that's still being typed.
-- Each line of text keeps the type that it had on the screen. That's checked on every rename, and one that failed the check would be dropped.
-- Each reworded line is chosen as a speaker's, or would be guessed to be one in a script with nothing else but its speech (`rename.rename_character`).
-- If a rename changed anything, one undo straight after it puts back the lines, their choices and the caret.
-- One redo straight after any undo puts back what that undid (`Document.redo`).
-- A rewritten line still ends with its extensions, if it had a name before them (`wording.with_name`). A line that begins with `(` is replaced whole.
-- The count is the number of lines whose text changed (`rename.rename_character`).
-- Ctrl-R doesn't change the script, and nor does any key at a prompt but Enter for a new name.
-
-These are only tested: that a rewritten line has the new name in place of the old, which spellings are one character's, that the prompt is for the caret's character, which names are accepted and that Enter then renames, that no line gets a needless choice, where the caret goes, and the messages.
-
-**The screen** (`App`)
-- The layout is always that of the script as it is now. While you type, a name with no speech yet may be laid out as a speaker. That stops when you move the caret, open the scene list or export, and doesn't start again until your next edit. A script that's just been opened has no such name.
-- An export is made from the same line types that `--print` would work out for those lines.
-
-The layout and the print both get their pages from `paginate`. That the screen then draws the rows that are printed is only tested, after generated keys and with blank rows included.
-
-**Scenes** (`scenes.list`)
-- There's one scene for each heading, in order and numbered from 1, and it runs to the next heading. An opening before the first is listed exactly when someone speaks in it.
-- A scene's speakers are exactly the names in it that have speech under them, with only directions and blank lines between, once each.
-
-Comparing spellings of a name, the order of the speakers, and the report's text are only tested.
-
-**Saving**
-- Every change to the lines, including an undo or a redo, raises the revision by which the editor knows that there's something to save.
-- A revision is marked as saved only after a write has succeeded, and a save that fails leaves it unsaved. Once the script has been edited, every save that succeeds has written the file or read it again. When the editor closes, the script is saved, in its file or a copy, or else printed.
-- Only a save, a conflict's copy and an export write files. A copy never replaces a file.
-- A copy is created, and saved again, only by the library's calls for private files.
-
-What a save puts in the file, the mode that a copy ends up with, noticing somebody else's change, saving within two seconds, and keeping an export off the script are only tested. Those tests include a power cut or a disk error at each step of a save, a full disk, and two editors on one file.
-
-## What else is only tested
-The rest of guessing a line's type, suggestions, what each key does, and keeping text within the margins.
-
-Each key lays out the whole script again, which takes about 5 ms for 135 pages, and ten times that for ten times the pages. On 180 pages, a search, a scene's move or a paste of the whole script takes about 15 ms or less. A rename takes about 10 ms on 135 pages.
+## Speed
+Each edit lays out the whole script again, which takes about 5 ms for 135 pages, and ten times that for ten times the pages. On 135 pages, a search, a rename, a scene's move or a paste of the whole script takes about 15 ms or less.
 
 ## The code
 | In src/ | What it has |
 |-|-|
 | script, wording, recognize | Lines, and how their types are decided |
-| wrap, rows, sentences, breaks, pages | Rows and pages. page_rules has the terms of their proofs |
+| punctuation, sentences | Marks, titles and short forms, and where sentences end |
+| wrap, rows, breaks, pages | Rows and pages. page_rules has the terms of their proofs |
 | printing, scenes | The two outputs |
 | passage, search, reorder, rename | Cutting and pasting, finding, moving scenes, and renaming a character |
-| document, suggest, layout, app | The editor's state |
+| document | The lines being edited, with the caret, the selection and undo |
+| display, layout, suggest | The line being typed, the rows on the screen, and suggestions |
+| app | The editor's state, and what each command does |
 | keys, view, main | The terminal |
 | script_file, storage | The file |
+
+A module's tests are in the .tests file of its name. The tests in finding, moving, pasting, renaming, selecting and speaking press keys in the editor of editor.tests, which also names the keys. samples.tests turns text into scripts, and test/ runs the built program.
